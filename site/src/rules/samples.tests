@@ -1,6 +1,8 @@
-// Short ways for tests to write curves, and to generate them.
+// Short ways for tests to write curves and markets, and to generate them.
 import ./curve { Curve, Side, max_corners }
-import ./grid { Corner, Gridline, squares }
+import ./grid { Axes, Corner, Gridline, Units, squares }
+import ./market { Market, Trade }
+import ./money { Cents, from_cents }
 
 pub fn corners(points: [(Gridline, Gridline)]) -> List<Corner> {
   points.map(((column, row)) => Corner { column, row })
@@ -31,4 +33,13 @@ pub fn any_curve(side: Side, points: [Corner]) -> Curve {
   }
 
   Curve.through(side, path) else panic("sorted corners make a curve")
+}
+
+// Demand is P = 18 - Q/5 and supply is P = 3 + Q/10, so they cross at 50 units and $8.
+pub fn textbook_market() -> Market {
+  Market(demand([(0, 18), (18, 0)]), supply([(0, 3), (20, 13)]), Axes {})
+}
+
+pub fn trade(quantity: Units, buyers_pay: Cents, sellers_get: Cents) -> Trade {
+  Trade { quantity, buyers_pay: from_cents(buyers_pay), sellers_get: from_cents(sellers_get) }
 }
