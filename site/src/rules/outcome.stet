@@ -52,7 +52,7 @@ pub fn outcome_under(market: Market, policy: Policy) -> Outcome {
 }
 
 // Each share is worked out from its own area, and none is just what's left over.
-fn settle(market: Market, trade: Trade) -> Outcome {
+pub fn settle(market: Market, trade: Trade) -> Outcome {
   proved require market.is_voluntary(trade)
   claim result.buyers >= 0 and result.sellers >= 0
   claim result.buyers + result.sellers + result.government == gains_from(market, trade.quantity)

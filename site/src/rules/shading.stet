@@ -1,0 +1,156 @@
+// The shapes that are shaded for each share. The figure draws them, and the answer table works out
+// their areas, so the two can't disagree.
+import ./grid { Units }
+import ./market { Market, Trade }
+import ./money { Money, Price }
+import ./outcome { Share }
+import ./schedule { Strip }
+
+pub type Bound = demand | supply | price(Price)
+
+pub fn Bound.at(self, market: Market, unit: Int) -> Strip {
+  match self {
+    :demand => market.demand.at(unit)
+    :supply => market.supply.at(unit)
+    :price(price) => Strip.level(price)
+  }
+}
+
+// All that's between two bounds, over a range of units.
+pub data Region { top: Bound, bottom: Bound, from: Units = 0, to: Units }
+
+pub fn region_of(share: Share, market: Market, trade: Trade) -> Region {
+  Trade { quantity, buyers_pay, sellers_get } = trade
+  free_quantity = market.free_trade().quantity
+  match share {
+    :buyers => Region { top: :demand, bottom: :price(buyers_pay), to: quantity }
+    :sellers => Region { top: :price(sellers_get), bottom: :supply, to: quantity }
+    :government => Region {
+      top: :price(max(buyers_pay, sellers_get)),
+      bottom: :price(min(buyers_pay, sellers_get)),
+      to: quantity,
+    }
+    :lost if quantity <= free_quantity => Region {
+      top: :demand,
+      bottom: :supply,
+      from: quantity,
+      to: free_quantity,
+    }
+    :lost => Region { top: :supply, bottom: :demand, from: free_quantity, to: quantity }
+  }
+}
+
+// The heights of a shape's top or bottom, at its left and right.
+pub data Edge { left: Price, right: Price }
+
+// A trapezoid with upright sides, which may be a rectangle or a triangle. It's never twisted.
+pub data Shape { from: Units, to: Units, top: Edge, bottom: Edge }
+  where from < to and top.left >= bottom.left and top.right >= bottom.right
+
+pub fn Shape.width(self) -> Units { @to - @from }
+
+pub fn Shape.left_side(self) -> Price { @top.left - @bottom.left }
+
+pub fn Shape.right_side(self) -> Price { @top.right - @bottom.right }
+
+pub fn Shape.double_area(self) -> Money { (@left_side() + @right_side()) * @width() }
+
+// Returns the shapes to shade for a share, from left to right.
+pub fn shapes_of(share: Share, market: Market, trade: Trade) -> List<Shape> {
+  proved require market.is_voluntary(trade)
+
+  // Their area is exactly the answer. A subsidy's cost is the only one that's negative.
+  claim result.sum(shape => shape.double_area())
+    == 2 * outcome.settle(market, trade).of(share).abs()
+
+  region_of(share, market, trade).shapes(market)
+}
+
+fn Region.shapes(self, market: Market) -> List<Shape> {
+  proved require @from <= @to <= market.size()
+  proved require every unit in @from..@to {
+    @top.at(market, unit).middle >= @bottom.at(market, unit).middle
+  }
+
+  claim result.sum(shape => shape.double_area())
+    == 2 * (@area_up_to(market, @to) - @area_up_to(market, @from))
+
+  var shapes = List<Shape>()
+  for unit in @from..@to {
+    invariant shapes.sum(shape => shape.double_area())
+      == 2 * (@area_up_to(market, unit) - @area_up_to(market, @from))
+
+    (top, bottom) = (@top.at(market, unit), @bottom.at(market, unit))
+    if top.middle > bottom.middle { add_on(edit shapes, one_unit(unit, top, bottom)) }
+  }
+
+  shapes
+}
+
+// If the bounds cross partway through a unit, it's shaded as a level bar of the same area.
+fn one_unit(unit: Units, top: Strip, bottom: Strip) -> Shape {
+  claim result.width() == 1 and result.double_area() == 2 * (top.middle - bottom.middle)
+
+  is_crossed = top.start < bottom.start or top.end < bottom.end
+  Shape {
+    from: unit,
+    to: unit + 1,
+    top: edge_of(top, is_crossed),
+    bottom: edge_of(bottom, is_crossed),
+  }
+}
+
+fn edge_of(strip: Strip, is_level: Bool) -> Edge {
+  if is_level {
+    Edge { left: strip.middle, right: strip.middle }
+  } else {
+    Edge { left: strip.start, right: strip.end }
+  }
+}
+
+// Adds one unit's shape, by stretching the last shape if its edges run straight on.
+fn add_on(edit shapes: List<Shape>, next: Shape) {
+  proved require next.width() == 1
+  claim shapes.sum(shape => shape.double_area())
+    == (old shapes).sum(shape => shape.double_area()) + next.double_area()
+
+  if shapes.last()?.joined(next) is some(wider) {
+    shapes[shapes.size - 1] = wider
+  } else {
+    shapes.push(next)
+  }
+}
+
+fn Shape.joined(self, next: Shape) -> Shape? {
+  proved require next.width() == 1
+  claim if result is some(wider) { wider.double_area() == @double_area() + next.double_area() }
+
+  if @to != next.from
+      or not @top.runs_into(next.top, @width())
+      or not @bottom.runs_into(next.bottom, @width()) {
+    return none
+  }
+
+  Shape {
+    from: @from,
+    to: next.to,
+    top: Edge { left: @top.left, right: next.top.right },
+    bottom: Edge { left: @bottom.left, right: next.bottom.right },
+  }
+}
+
+fn Edge.runs_into(self, next: Edge, width: Units) -> Bool {
+  @right == next.left and @right - @left == (next.right - next.left) * width
+}
+
+spec fn Region.area_up_to(self, market: Market, quantity: Int) -> Int {
+  @top.area_under(market, quantity) - @bottom.area_under(market, quantity)
+}
+
+spec fn Bound.area_under(self, market: Market, quantity: Int) -> Int {
+  match self {
+    :demand => market.demand.strips[..quantity].sum(strip => strip.middle)
+    :supply => market.supply.strips[..quantity].sum(strip => strip.middle)
+    :price(price) => price * quantity
+  }
+}

@@ -1,0 +1,37 @@
+import ./grid { Axes }
+import ./money { Currency, from_cents }
+import ./samples { demand, supply, textbook_market }
+
+// Describes each shape by its units and the heights of its two sides.
+fn described(share: Share, market: Market, trade: Trade) -> List<Text> {
+  shapes_of(share, market, trade).map(shape => {
+    sides = [shape.left_side(), shape.right_side()].map(side => Currency.dollar.write(side))
+    "{shape.from}-{shape.to} {sides.join(" ")}"
+  })
+}
+
+test "a tax on straight curves makes three triangles and a rectangle" {
+  market = textbook_market()
+  taxed = market.clear(from_cents(600))
+  expect Share.all.flat_map(share => described(share, market, taxed))
+    == ["0-30 $6 $0", "0-30 $3 $0", "0-30 $6 $6", "30-50 $6 $0"]
+}
+
+test "a subsidy's loss is past the crossing, and a free market has none" {
+  market = textbook_market()
+  expect described(:lost, market, market.clear(-from_cents(300))) == ["50-60 $0 $3"]
+  expect described(each(Share.lost, Share.government), market, market.free_trade()) == []
+}
+
+test "each corner starts a new shape" {
+  market = Market(demand([(0, 18), (4, 10), (20, 2)]), supply([(0, 7), (20, 7)]), Axes {})
+  expect described(:buyers, market, market.free_trade()) == ["0-20 $11 $3", "20-50 $3 $0"]
+  expect described(:sellers, market, market.free_trade()) == []
+}
+
+test "a unit in which the curves cross is a bar of its own" {
+  // Demand meets $7.30 at 10.7 units, and the eleventh is worth $7.50.
+  market = Market(demand([(0, 18), (18, 0)]), supply([(0, 7), (20, 7)]), Axes { quantity: :to_20 })
+  expect described(:buyers, market, market.clear(from_cents(30)))
+    == ["0-10 $10.70 $0.70", "10-11 $0.20 $0.20"]
+}
