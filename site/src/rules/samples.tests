@@ -3,6 +3,8 @@ import ./curve { Curve, Side, max_corners }
 import ./grid { Axes, Corner, Gridline, Units, squares }
 import ./market { Market, Trade }
 import ./money { Cents, from_cents }
+import ./policy { Kind, Policy }
+import ./sketch { Sketch }
 
 pub fn corners(points: [(Gridline, Gridline)]) -> List<Corner> {
   points.map(((column, row)) => Corner { column, row })
@@ -36,10 +38,27 @@ pub fn any_curve(side: Side, points: [Corner]) -> Curve {
 }
 
 // Demand is P = 18 - Q/5 and supply is P = 3 + Q/10, so they cross at 50 units and $8.
-pub fn textbook_market() -> Market {
-  Market(demand([(0, 18), (18, 0)]), supply([(0, 3), (20, 13)]), Axes {})
+pub fn textbook(kind: Kind, amount: Int) -> Sketch {
+  Sketch(demand([(0, 18), (18, 0)]), supply([(0, 3), (20, 13)])).with_policy(kind, amount)
 }
+
+pub fn textbook_market() -> Market { textbook(:free, 0).market() }
 
 pub fn trade(quantity: Units, buyers_pay: Cents, sellers_get: Cents) -> Trade {
   Trade { quantity, buyers_pay: from_cents(buyers_pay), sellers_get: from_cents(sellers_get) }
+}
+
+// A test that takes one of these gets a sketch of any shape, with its policy anywhere on the paper.
+pub data AnySketch {
+  demand: List<Corner>,
+  supply: List<Corner>,
+  axes: Axes,
+  kind: Kind,
+  reach: u8,
+  is_auctioned: Bool,
+}
+
+pub fn AnySketch.sketch(self) -> Sketch {
+  free = Sketch(any_curve(:demand, @demand), any_curve(:supply, @supply), axes: @axes)
+  free.with_policy(@kind, @kind.max_amount(@axes) * @reach / 255).with_auction(@is_auctioned)
 }
