@@ -2,7 +2,7 @@
 import ../rules/market { Market }
 import ../rules/outcome { Share }
 import ../rules/shading { Shape }
-import ../rules/sketch { Solution }
+import ../rules/solution { Solution }
 import ./frame { point_at }
 import ./marks { Label, Mark, Outline, Point, faint_ink, polygon }
 import ./palette { Palette }
@@ -41,7 +41,7 @@ pub fn legend(solution: Solution, colors: Palette) -> List<Mark> {
 
 fn legend_entry(solution: Solution, share: Share, colors: Palette) -> List<Mark> {
   at = Point { x: 64.0 + 176.0 * F64(Int(share)), y: frame.height - 56.0 }
-  swatch = polygon([at, at.plus(22.0, 0.0), at.plus(22.0, 36.0), at.plus(0.0, 36.0)])
+  swatch = marks.box(at, 22.0, 36.0)
   amount = solution.write(solution.outcome.of(share))
   [
     :outline(Outline {

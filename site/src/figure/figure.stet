@@ -1,18 +1,24 @@
 // Puts a whole figure together, from the back to the front.
 import ../rules/curve { Curve, Side }
 import ../rules/grid { Corner, squares }
-import ../rules/sketch { Solution, Wording }
+import ../rules/sketch { Wording }
+import ../rules/solution { Solution }
 import ./areas
 import ./frame { corner_point }
 import ./marks { Label, Mark, Outline, Point, ink, line }
+import ./numbers
 import ./palette { Palette }
+import ./policy_marks
 
 pub fn draw(solution: Solution, colors: Palette) -> List<Mark> {
   var drawn = paper()
   drawn.append(areas.shaded(solution, colors) + areas.legend(solution, colors))
+  drawn.append(numbers.guides(solution) + numbers.on_axes(solution))
   for side in Side.all {
     drawn.append(curve_marks(solution.sketch.curve(side), colors))
   }
+
+  drawn.append(policy_marks.draw(solution, colors) + policy_marks.excess(solution, colors))
 
   drawn + headings(solution.sketch.wording)
 }

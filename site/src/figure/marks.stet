@@ -4,6 +4,10 @@ pub data Point { x: F64, y: F64 }
 
 pub fn Point.plus(self, x: F64, y: F64) -> Point { Point { x: @x + x, y: @y + y } }
 
+pub fn Point.halfway_to(self, other: Point) -> Point {
+  Point { x: (@x + other.x) / 2.0, y: (@y + other.y) / 2.0 }
+}
+
 pub fn Point.distance_to(self, other: Point) -> F64 { (@x - other.x).hypot(@y - other.y) }
 
 pub const ink: Literal = "#1c2430"
@@ -35,14 +39,38 @@ pub fn Label.weight(self) -> Int {
 
 pub type Mark = outline(Outline) | label(Label)
 
-// These three write the `d` of an SVG path.
+// These four write the `d` of an SVG path.
 pub fn line(points: [Point]) -> Text {
   "M" + points.map(point => "{point.x.to_fixed(2)},{point.y.to_fixed(2)}").join(" ")
 }
 
 pub fn polygon(points: [Point]) -> Text { "{line(points)}Z" }
 
+pub fn box(top_left: Point, width: F64, height: F64) -> Text {
+  polygon([
+    top_left,
+    top_left.plus(width, 0.0),
+    top_left.plus(width, height),
+    top_left.plus(0.0, height),
+  ])
+}
+
 pub fn circle(center: Point, radius: F64) -> Text {
   arc = "a{radius},{radius} 0 1 0"
   "{line([center.plus(-radius, 0.0)])}{arc} {2.0 * radius},0{arc} {-2.0 * radius},0Z"
 }
+
+// A saved file has no browser to measure its text, so this is a generous guess.
+pub fn text_width(text: Str, size: Int = 14) -> F64 { 0.57 * F64(size) * F64(text.char_count()) }
+
+// Moves ascending positions until they're a gap apart. It's the average of pushing them all forward
+// and pushing them all back, so that a crowd stays centered.
+pub fn spread(positions: [F64], gap: F64) -> List<F64> {
+  var forward: List<F64> = copy positions, back: List<F64> = copy positions
+  for i in 1..positions.size { forward[i] = max(forward[i], forward[i - 1] + gap) }
+  for i in reverse 1..positions.size { back[i - 1] = min(back[i - 1], back[i] - gap) }
+  List.filled_by(positions.size, i => (forward[i] + back[i]) / 2.0)
+}
+
+expect spread([0.0, 50.0, 52.0], 10.0) == [0.0, 46.0, 56.0]
+expect spread([], 10.0) == []

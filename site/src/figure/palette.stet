@@ -35,3 +35,9 @@ pub table curve_color(palette: Palette, side: Side) -> Literal {
   :color           | :supply => "#b85c00"
   :black_and_white | _       => "#000"
 }
+
+pub table policy_color(palette: Palette, is_slack: Bool) -> Literal {
+  _                | true  => "#69727f"
+  :color           | false => "#5b34b8"
+  :black_and_white | false => "#000"
+}

@@ -1,11 +1,10 @@
-// All that a teacher sets up for one figure, and the answers that follow from it.
+// All that a teacher sets up for one figure.
 import ./curve { Curve, Side }
 import ./grid { Axes }
 import ./market { Market }
-import ./money { Currency, Money }
-import ./outcome { Outcome, Share }
+import ./money { Currency }
 import ./policy { Kind, Policy }
-import ./shading { Shape }
+import ./solution { Solution }
 
 pub data Wording {
   title: Text = "",
@@ -68,38 +67,12 @@ pub fn Sketch.with_axes(self, axes: Axes) -> Sketch {
   emptied.with_amount((@policy.amount * after + before / 2) / before)
 }
 
-pub type Solution {
-  pub readonly sketch: Sketch,
-  pub readonly market: Market,
-  pub readonly free: Outcome,
-  pub readonly outcome: Outcome,
+// The policy's amount, as in "$6" or "30 units".
+pub fn Sketch.amount_text(self) -> Text {
+  if @policy.kind == :quota { return @policy.amount.with_noun("unit", "units") }
+  @wording.currency.write(@policy.price())
 }
-  claim @market.is_voluntary(@free.trade) and @market.is_voluntary(@outcome.trade)
-  // The page shows no answers but a Solution's, so its two main rules are repeated here.
-  claim @outcome.buyers + @outcome.sellers + @outcome.government + @outcome.lost
-    == @free.buyers + @free.sellers
-  claim if @sketch.policy.is_slack(@market) { @outcome == @free }
 
 pub fn Sketch.market(self) -> Market { Market(@demand, @supply, @axes) }
 
-pub fn Sketch.solve(self) -> Solution {
-  market = @market()
-  Solution {
-    sketch: self,
-    market,
-    free: outcome.free_outcome(market),
-    outcome: outcome.outcome_under(market, @policy),
-  }
-}
-
-pub fn Solution.is_slack(self) -> Bool { @sketch.policy.is_slack(@market) }
-
-pub fn Solution.shapes(self, share: Share) -> List<Shape> {
-  shading.shapes_of(share, @market, @outcome.trade)
-}
-
-pub fn Solution.free_shapes(self, share: Share) -> List<Shape> {
-  shading.shapes_of(share, @market, @free.trade)
-}
-
-pub fn Solution.write(self, amount: Money) -> Text { @sketch.wording.currency.write(amount) }
+pub fn Sketch.solve(self) -> Solution { Solution(self) }

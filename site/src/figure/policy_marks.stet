@@ -1,0 +1,95 @@
+// A policy as it's drawn: a wedge or a limit's line, with a tag that names it.
+import ../rules/solution { Solution }
+import ./frame { point_at }
+import ./marks { Label, Mark, Outline, Point, line, text_width }
+import ./palette { Palette }
+
+pub fn draw(solution: Solution, colors: Palette) -> List<Mark> {
+  kind = solution.sketch.policy.kind
+  if kind == :free { return [] }
+  is_slack = solution.is_slack()
+  color = palette.policy_color(colors, is_slack)
+  (from, to) = ends(solution)
+  bar = Outline {
+    name: "policy",
+    path: line([from, to]),
+    stroke: color,
+    width: if kind.is_limit() { 2.5 } else { 4.5 },
+    dashes: if is_slack { "9 6" } else { "none" },
+  }
+
+  remark = if is_slack { ": not binding" } else { "" }
+  [Mark.outline(bar)] + tag(
+    "policy-name",
+    "{kind.label} {solution.sketch.amount_text()}{remark}",
+    tag_start(solution),
+    color,
+  )
+}
+
+// A wedge runs from the sellers' price to the buyers', and a limit's line crosses the paper.
+pub fn ends(solution: Solution) -> (Point, Point) {
+  (market, policy, trade) = (solution.market, solution.sketch.policy, solution.outcome.trade)
+  match policy.kind {
+    :free | :tax | :subsidy => (
+      point_at(market, trade.quantity, trade.sellers_get),
+      point_at(market, trade.quantity, trade.buyers_pay),
+    )
+    :ceiling | :floor =>
+      (point_at(market, 0, policy.price()), point_at(market, market.size(), policy.price()))
+    :quota => (point_at(market, policy.amount, 0), point_at(market, policy.amount, market.top()))
+  }
+}
+
+// Each tag goes where its policy leaves the paper empty.
+fn tag_start(solution: Solution) -> Point {
+  (from, to) = ends(solution)
+  match solution.sketch.policy.kind {
+    :free | :tax => to.plus(10.0, -20.0)
+    :subsidy => from.halfway_to(to).plus(44.0, 0.0)
+    :ceiling => to.plus(0.0, -17.0)
+    :floor => to.plus(0.0, 17.0)
+    :quota => to.plus(8.0, 17.0)
+  }
+}
+
+// The shortage under a ceiling, or what goes unsold under a floor.
+pub fn excess(solution: Solution, colors: Palette) -> List<Mark> {
+  (market, trade) = (solution.market, solution.outcome.trade)
+  wished = solution.wished_quantity() else return []
+  if wished == trade.quantity { return [] }
+  (word, offset) = if solution.sketch.policy.kind == :ceiling {
+    ("Shortage", 7.0)
+  } else {
+    ("Unsold", -7.0)
+  }
+
+  from = point_at(market, trade.quantity, trade.buyers_pay).plus(0.0, offset)
+  to = point_at(market, wished, trade.buyers_pay).plus(0.0, offset)
+  bracket = line([from, from.plus(0.0, offset), to.plus(0.0, offset), to])
+  color = palette.policy_color(colors, false)
+  text = "{word} {wished - trade.quantity}"
+  start = from.halfway_to(to).plus(-tag_width(text) / 2.0, 3.3 * offset)
+  [Mark.outline(Outline { name: "excess", path: bracket, stroke: color, width: 1.5 })]
+    + tag("excess-name", text, start, color)
+}
+
+fn tag_width(text: Str) -> F64 { text_width(text) + 14.0 }
+
+// White words on a colored box, which is kept on the paper. `start` is the middle of its left side.
+fn tag(name: Literal, text: Str, start: Point, color: Literal) -> List<Mark> {
+  width = tag_width(text)
+  at = Point {
+    x: start.x.clamp(frame.left + 4.0, frame.right - width - 12.0),
+    y: start.y.clamp(frame.top - 6.0, frame.bottom - 15.0),
+  }
+
+  [
+    :outline(Outline {
+      name: "tag",
+      path: marks.box(at.plus(0.0, -12.0), width, 24.0),
+      fill: color,
+    }),
+    :label(Label { name, text, at: at.plus(width / 2.0, 5.0), is_bold: true, color: "#fff" }),
+  ]
+}

@@ -1,0 +1,72 @@
+// A sketch with its answers worked out.
+import ./grid { Units }
+import ./market { Market }
+import ./money { Money, Price }
+import ./outcome { Outcome, Share }
+import ./shading { Shape }
+import ./sketch { Sketch }
+
+pub type Solution {
+  pub readonly sketch: Sketch,
+  pub readonly market: Market,
+  pub readonly free: Outcome,
+  pub readonly outcome: Outcome,
+}
+  claim @market.is_voluntary(@free.trade) and @market.is_voluntary(@outcome.trade)
+  // The page shows no answers but a Solution's, so its two main rules are repeated here.
+  claim @outcome.buyers + @outcome.sellers + @outcome.government + @outcome.lost
+    == @free.buyers + @free.sellers
+  claim if @sketch.policy.is_slack(@market) { @outcome == @free }
+
+pub fn Solution.new(sketch: Sketch) -> Solution {
+  market = sketch.market()
+  Solution {
+    sketch,
+    market,
+    free: outcome.free_outcome(market),
+    outcome: outcome.outcome_under(market, sketch.policy),
+  }
+}
+
+pub fn Solution.is_slack(self) -> Bool { @sketch.policy.is_slack(@market) }
+
+pub fn Solution.shapes(self, share: Share) -> List<Shape> {
+  shading.shapes_of(share, @market, @outcome.trade)
+}
+
+pub fn Solution.free_shapes(self, share: Share) -> List<Shape> {
+  shading.shapes_of(share, @market, @free.trade)
+}
+
+pub fn Solution.write(self, amount: Money) -> Text { @sketch.wording.currency.write(amount) }
+
+// How many units buyers want under a ceiling that binds, or sellers offer under such a floor.
+pub fn Solution.wished_quantity(self) -> Units? {
+  if @is_slack() { return none }
+  match @sketch.policy.kind {
+    :ceiling => @market.demand.quantity_at(@sketch.policy.price())
+    :floor => @market.supply.quantity_at(@sketch.policy.price())
+    else => none
+  }
+}
+
+// A limit puts the price on one curve. A student needs the other's height there too, to find the
+// areas.
+pub fn Solution.far_price(self) -> Price? {
+  quantity = @outcome.trade.quantity
+  if not (0 < quantity < @free.trade.quantity) { return none }
+  match @sketch.policy.kind {
+    :ceiling => @market.demand.at(quantity - 1).end
+    :floor | :quota => @market.supply.at(quantity).start
+    else => none
+  }
+}
+
+// The prices that are marked across to the quantity traded, from the lowest to the highest.
+pub fn Solution.marked_prices(self) -> List<Price> {
+  trade = @outcome.trade
+  if trade.quantity == 0 { return [] }
+  var prices = Set.of([trade.buyers_pay, trade.sellers_get])
+  if @far_price() is some(price) { _ = prices.add(price) }
+  prices.keys().sorted()
+}
