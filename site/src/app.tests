@@ -1,9 +1,62 @@
 import test_tabs { css, open_tab }
+import ./views/steps { enter, free_legend, legend, opening_legend, policy_tag }
 
 with test_tabs
 
 test "the page opens on a taxed market, with its four areas shaded" {
   tab = open_tab("/")
   expect tab.count(css(".area")) == 4
-  expect tab.texts(css(".legend-amount")) == ["$97.50", "$45", "$180", "$60"]
+  expect legend(tab) == opening_legend
+}
+
+test "each policy starts out binding, and is shaded in its own way" {
+  tab = open_tab("/")
+  for (name, expected) in [
+    ("Free", free_legend),
+    ("Subsidy", "$430 $211.25 −$292.50 $33.75"),
+    ("Ceiling", "$277.50 $45 $0 $60"),
+    ("Floor", "$167.50 $200 $0 $15"),
+    ("Quota", "$97.50 $225 $0 $60"),
+  ] {
+    tab.click(name)
+    expect legend(tab) == expected
+  }
+
+  tab.click("The government sells the licenses")
+  expect legend(tab) == opening_legend
+}
+
+test "an amount can be typed, slid or picked" {
+  tab = open_tab("/")
+  enter(tab, "Tax per unit", "0.30")
+  expect legend(tab) == "$247.60 $120.05 $14.70 $0.15"
+  enter(tab, "Slide the amount", "300")
+  expect legend(tab) == "$167.50 $80 $120 $15" and tab.value("Tax per unit") == "3.00"
+  tab.click("$4.50")
+  expect policy_tag(tab) == "Tax $4.50"
+}
+
+test "an amount that's off the paper stops at its edge, and nonsense changes nothing" {
+  tab = open_tab("/")
+  enter(tab, "Tax per unit", each("six", "", "1.234"))
+  expect legend(tab) == opening_legend
+  enter(tab, "Tax per unit", "99999")
+  expect tab.value("Tax per unit") == "20.00" and legend(tab) == "$0 $0 $0 $382.50"
+  enter(tab, "Tax per unit", "-4")
+  expect tab.value("Tax per unit") == "0.00" and legend(tab) == free_legend
+}
+
+test "each change can be undone and redone, and a repeat isn't a change" {
+  tab = open_tab("/")
+  expect tab.is_disabled("Undo")
+  tab.click("Ceiling")
+  enter(tab, "Highest legal price", "5")
+  tab.click("Ceiling")
+  tab.click("Undo")
+  expect policy_tag(tab) == "Ceiling $6"
+  tab.press("ctrl+z")
+  expect policy_tag(tab) == "Tax $6" and tab.is_disabled("Undo")
+  tab.press("ctrl+shift+z")
+  tab.click("Redo")
+  expect policy_tag(tab) == "Ceiling $5" and tab.is_disabled("Redo")
 }

@@ -34,7 +34,7 @@ pub fn Sketch.new(
   Sketch { demand, supply, axes, policy: Policy {}, wording }
 }
 
-pub fn Sketch.curve(self, side: Side) -> Curve {
+pub fn Sketch.curve(self, side: Side) -> read Curve {
   if side == :demand { @demand } else { @supply }
 }
 

@@ -1,0 +1,12 @@
+header {
+  display: flex;
+  flex-wrap: wrap;
+  align-items: center;
+  justify-content: space-between;
+  gap: 0.5rem 1rem;
+  padding-block: 0.7rem;
+}
+
+h1 { display: flex; align-items: center; gap: 0.6rem; margin: 0; font-size: 1.35rem }
+h1 svg { width: 1.6rem }
+.row { --gap: 0.35rem }

@@ -1,0 +1,41 @@
+// The page's name, and the commands that act on the whole sketch.
+import icons { Icon }
+import ../workspace
+
+pub view TopBar() {
+  <header class="screen-only">
+    <h1>
+      <svg viewBox="0 0 24 24" aria-hidden="true">
+        <path d="M2,2 13,12 2,12Z" fill="#3b82f6"/>
+        <path d="M2,22 13,12 2,12Z" fill="#f59e0b"/>
+        <path
+          d="M2,2 23,21M2,22 23,3"
+          stroke="currentColor"
+          stroke-width="2"
+          stroke-linecap="round"
+        />
+      </svg>
+      "Supply and Demand Sketcher"
+    </h1>
+    <div class="row">
+      <button
+        class="ghost icon"
+        aria-label="Undo"
+        data-tip="Undo"
+        disabled={not workspace.can_undo}
+        on.click={workspace.step_back()}
+      >
+        <Icon name={icons.undo_2}/>
+      </button>
+      <button
+        class="ghost icon"
+        aria-label="Redo"
+        data-tip="Redo"
+        disabled={not workspace.can_redo}
+        on.click={workspace.step_forward()}
+      >
+        <Icon name={icons.redo_2}/>
+      </button>
+    </div>
+  </header>
+}
