@@ -11,7 +11,7 @@
 }
 
 @media screen {
-  body { background: light-dark(#f4f1ea, #161412) }
+  html, body { background: light-dark(#f4f1ea, #161412) }
 
   .desk { max-width: 82rem; margin-inline: auto; padding: 0 1.25rem 2.5rem }
 

@@ -2,6 +2,7 @@ import widgets/shortcuts
 import widgets/tooltips
 import ./figure/figure
 import ./figure/frame
+import ./views/gains_panel { GainsPanel }
 import ./views/picture { Picture }
 import ./views/policy_panel { PolicyPanel }
 import ./views/top_bar { TopBar }
@@ -37,6 +38,7 @@ view Page() {
       </section>
       <aside class="screen-only">
         <PolicyPanel/>
+        <GainsPanel solution={workspace.solution}/>
       </aside>
     </main>
     <tooltips.Tooltips/>

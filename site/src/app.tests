@@ -60,3 +60,28 @@ test "each change can be undone and redone, and a repeat isn't a change" {
   tab.click("Redo")
   expect policy_tag(tab) == "Ceiling $5" and tab.is_disabled("Redo")
 }
+
+test "the summary gives each share, its change, and bars to scale" {
+  tab = open_tab("/")
+  expect tab.texts(css("dd.share")).join(" ") == opening_legend
+  expect tab.texts(css("dd.change")) == ["−$160", "−$80", "+$180", "+$60"]
+  expect tab.texts(css("dd.total")) == ["$382.50"]
+  whole = tab.bounding_box(css(".bar:last-child")).width
+  revenue = tab.bounding_box(css(".bar:last-child .fill-government")).width
+  expect (revenue - whole * 180.0 / 382.5).abs() < 1.0
+}
+
+test "a limit that doesn't bind changes nothing, and is labeled that way" {
+  (name, field, amount) = each(
+    ("Ceiling", "Highest legal price", "8"),
+    ("Floor", "Lowest legal price", "3"),
+    ("Quota", "Most units allowed", "70"),
+  )
+  tab = open_tab("/")
+  tab.click(name)
+  expect tab.texts(css(".verdict")) == ["Binding"]
+  enter(tab, field, amount)
+  expect tab.texts(css(".verdict")) == ["Not binding"]
+  expect policy_tag(tab).ends_with(": not binding")
+  expect legend(tab) == free_legend and tab.count(css(".area")) == 2
+}

@@ -1,0 +1,32 @@
+import ../rules/samples { demand, supply, textbook }
+import ../rules/sketch { Sketch }
+
+fn told(sketch: Sketch) -> Text { tell(sketch.solve()) }
+
+test "each policy's story gives its effect on trade and on prices" {
+  expect told(textbook(:free, 0)) == "Left alone, the market trades 50 units at $8."
+  expect told(textbook(:tax, 600))
+    == "The tax of $6 a unit cuts trade from 50 to 30 units. "
+      + "Buyers bear $4 of it, and sellers bear $2."
+  expect told(textbook(:subsidy, 300))
+    == "The subsidy of $3 a unit raises trade from 50 to 60 units. "
+      + "Buyers get $2 of it, and sellers get $1."
+  expect told(textbook(:ceiling, 500))
+    == "The price ceiling of $5 cuts trade from 50 to 20 units. "
+      + "At that price there's a shortage of 45 units."
+  expect told(textbook(:floor, 1000)).ends_with("can't find buyers for 30 units.")
+  expect told(textbook(:quota, 30)).ends_with("The price rises by $4, which sellers keep.")
+  expect told(textbook(:quota, 30).with_auction(true))
+    .ends_with("$4 more, and each license sells for $6.")
+}
+
+test "a policy that does nothing, or stops everything, says so" {
+  expect told(textbook(:quota, 60))
+    == "The quota of 60 units is not binding, so it changes nothing. "
+      + "The market still trades 50 units at $8."
+  expect told(textbook(:tax, 0)).starts_with("The tax of $0 a unit changes nothing.")
+  expect told(textbook(:tax, 1600))
+    .ends_with("stops all trade, and the free market's $375 is lost.")
+  empty = Sketch(demand([(0, 3), (20, 3)]), supply([(0, 4), (20, 4)]))
+  expect told(empty.with_policy(:tax, 100)).ends_with("The market still trades nothing.")
+}
