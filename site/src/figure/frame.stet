@@ -31,3 +31,11 @@ pub fn y_of(market: Market, price: Money) -> F64 {
 pub fn point_at(market: Market, quantity: Int, price: Money) -> Point {
   Point { x: x_of(market, quantity), y: y_of(market, price) }
 }
+
+// The point may be off the paper.
+pub fn nearest_corner(point: Point) -> Corner {
+  Corner {
+    column: ((point.x - left) / square_width).round().to_int_clamped(0, squares),
+    row: ((bottom - point.y) / square_height).round().to_int_clamped(0, squares),
+  }
+}

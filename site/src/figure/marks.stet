@@ -4,9 +4,11 @@ pub data Point { x: F64, y: F64 }
 
 pub fn Point.plus(self, x: F64, y: F64) -> Point { Point { x: @x + x, y: @y + y } }
 
-pub fn Point.halfway_to(self, other: Point) -> Point {
-  Point { x: (@x + other.x) / 2.0, y: (@y + other.y) / 2.0 }
+pub fn Point.toward(self, other: Point, share: F64) -> Point {
+  @plus((other.x - @x) * share, (other.y - @y) * share)
 }
+
+pub fn Point.halfway_to(self, other: Point) -> Point { @toward(other, 0.5) }
 
 pub fn Point.distance_to(self, other: Point) -> F64 { (@x - other.x).hypot(@y - other.y) }
 

@@ -36,6 +36,3 @@ pub fn Axes.units_at(self, column: Gridline) -> Units { column * @quantity.per_s
 pub fn Axes.cents_at(self, row: Gridline) -> Cents { row * @price.per_square }
 
 pub fn Axes.price_at(self, row: Gridline) -> Price { money.from_cents(@cents_at(row)) }
-
-// Returns the gridline that's nearest to a position, which may be off the paper.
-pub fn nearest_line(position: Int) -> Gridline { position.clamp(0, squares) }
