@@ -1,24 +1,27 @@
 import widgets/shortcuts
+import widgets/toasts
 import widgets/tooltips
 import ./figure/figure
-import ./figure/frame
+import ./gestures
+import ./views/board { Board, Hint }
 import ./views/gains_panel { GainsPanel }
-import ./views/picture { Picture }
 import ./views/policy_panel { PolicyPanel }
 import ./views/top_bar { TopBar }
 import ./workspace
 
-type Shortcut = undo | redo
+type Shortcut = undo | redo | cancel
 
 const commands: List<shortcuts.Command<Shortcut>> = [
   shortcuts.Command { id: Shortcut.undo, label: "Undo", keys: "mod+z" },
   shortcuts.Command { id: Shortcut.redo, label: "Redo", keys: "mod+shift+z" },
+  shortcuts.Command { id: Shortcut.cancel, label: "Cancel a drag", keys: "escape" },
 ]
 
 fn run(shortcut: Shortcut) {
   match shortcut {
     :undo => workspace.step_back()
     :redo => workspace.step_forward()
+    :cancel => gestures.abandon()
   }
 }
 
@@ -31,10 +34,9 @@ view Page() {
   >
     <TopBar/>
     <main>
-      <section class="panel drawing">
-        <svg viewBox="0 0 {frame.width} {frame.height}" role="img" aria-label="Supply and demand">
-          <Picture marks={figure.draw(workspace.solution, :color)}/>
-        </svg>
+      <section class="panel drawing light">
+        <Board marks={figure.draw(workspace.solution, :color)}/>
+        <Hint/>
       </section>
       <aside class="screen-only">
         <PolicyPanel/>
@@ -42,5 +44,6 @@ view Page() {
       </aside>
     </main>
     <tooltips.Tooltips/>
+    <toasts.ToastList/>
   </div>
 }

@@ -78,6 +78,12 @@ pub fn Curve.moved(self, index: Size, target: Corner) -> Curve? {
   Curve.through(@side, corners)
 }
 
+// Moves a corner by some squares.
+pub fn Curve.nudged(self, index: Size, right: Int, up: Int) -> Curve? {
+  Corner { column, row } = try @corners.get(index)
+  @moved(index, Corner { column: try Gridline.of(column + right), row: try Gridline.of(row + up) })
+}
+
 // Adds a corner near the target, which will have this index. Returns none if there's no room.
 pub fn Curve.bent(self, index: Size, target: Corner) -> Curve? {
   if not (0 < index < @corners.size) { return none }

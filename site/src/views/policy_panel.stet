@@ -83,7 +83,7 @@ view Amount() {
       value={amount}
       on.input={workspace.preview(workspace.current.with_amount(value))}
       on.change={workspace.keep_preview()}
-      on.blur={workspace.keep_preview()}
+      on.pointerup={workspace.keep_preview()}
     />
   </div>
 }

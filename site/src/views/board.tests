@@ -1,0 +1,106 @@
+import test_tabs { BrowserTab, css, open_tab }
+import ./steps { free_legend, legend, opening_legend, policy_tag }
+
+with test_tabs
+
+// Where a point of the grid is in the figure's viewBox.
+fn place(column: Int, row: Int) -> (F64, F64) { (F64(100 + 30 * column), F64(510 - 21 * row)) }
+
+fn point(tab: BrowserTab, column: Int, row: Int) {
+  (x, y) = place(column, row)
+  tab.point_at(css(".board"), x, y)
+}
+
+fn hold(tab: BrowserTab, from: (Int, Int), to: (Int, Int)) {
+  point(tab, from.0, from.1)
+  tab.pointer_down()
+  point(tab, to.0, to.1)
+}
+
+test "answers follow a corner as it's dragged, and the whole drag is one step" {
+  tab = open_tab("/")
+  hold(tab, (0, 19), (0, 17))
+  expect legend(tab) == "$82.50 $45 $180 $60"
+  point(tab, -2, 3)
+  tab.pointer_up()
+  expect tab.is_focused("Demand corner at 0 units, $15")
+  expect legend(tab) == "$67.50 $45 $180 $60"
+  point(tab, 0, 18)
+  expect legend(tab) == "$67.50 $45 $180 $60"
+  tab.click("Undo")
+  expect legend(tab) == opening_legend and tab.is_disabled("Undo")
+}
+
+test "pulling a line bends it, and a double click straightens it again" {
+  tab = open_tab("/")
+  hold(tab, (2, 4), (4, 3))
+  tab.pointer_up()
+  expect tab.count(css("[d='M100.00,447.00 220.00,447.00 520.00,300.00 700.00,153.00']")) == 1
+  tab.double_click(css(".board"))
+  expect tab.count(css(".corner")) == 6 and legend(tab) == opening_legend
+}
+
+test "the wedge slides from a tax, through the free market, to a subsidy" {
+  tab = open_tab("/")
+  hold(tab, (6, 9), (8, 9))
+  expect policy_tag(tab) == "Tax $3"
+  point(tab, 10, 8)
+  expect legend(tab) == free_legend
+  point(tab, 14, 7)
+  tab.pointer_up()
+  expect policy_tag(tab) == "Subsidy $6" and tab.value("Subsidy per unit") == "6.00"
+}
+
+test "a drag works straight after the slider, or a half-entered amount" {
+  (field, text) = each(("Slide the amount", "300"), ("Tax per unit", "3"))
+  tab = open_tab("/")
+  tab.type(field, text)
+  hold(tab, (0, 19), (0, 17))
+  tab.pointer_up()
+  expect legend(tab) == "$152.50 $80 $120 $15"
+  tab.click("Undo")
+  expect legend(tab) == "$167.50 $80 $120 $15"
+}
+
+test "Escape or Undo in the middle of a drag puts it back, and ends it" {
+  tab = open_tab("/")
+  hold(tab, (2, 4), (4, 3))
+  expect legend(tab) != opening_legend
+  tab.press(each("escape", "ctrl+z"))
+  point(tab, 6, 3)
+  tab.pointer_up()
+  expect legend(tab) == opening_legend and tab.is_disabled("Undo")
+}
+
+test "a second finger is ignored, and an interrupted touch changes nothing" {
+  tab = open_tab("/")
+  (start, end, other) = (place(0, 19), place(0, 17), place(0, 3))
+  tab.finger_down(css(".board"), start.0, start.1)
+  tab.finger_down(css(".board"), other.0, other.1, finger: 2)
+  tab.finger_move(css(".board"), end.0, end.1)
+  tab.finger_move(css(".board"), other.0, other.1 - 40.0, finger: 2)
+  tab.finger_up(finger: 2)
+  expect legend(tab) == "$82.50 $45 $180 $60"
+  tab.cancel_touch()
+  expect legend(tab) == opening_legend and tab.is_disabled("Undo")
+}
+
+test "the keyboard adds, moves and removes a corner" {
+  tab = open_tab("/")
+  tab.press_in("Bend supply after corner 2", "enter")
+  tab.press("up")
+  tab.press("left")
+  expect tab.is_focused("Supply corner at 80 units, $15")
+  tab.press("delete")
+  expect tab.count(css(".corner")) == 6
+}
+
+test "only a corner between the ends can be removed" {
+  tab = open_tab("/")
+  tab.focus("Demand corner at 0 units, $19")
+  tab.press("delete")
+  expect not tab.is_visible("Remove corner") and legend(tab) == opening_legend
+  tab.focus("Demand corner at 15 units, $15")
+  tab.click("Remove corner")
+  expect tab.count(css(".corner")) == 5
+}
