@@ -1,10 +1,13 @@
 // Puts a whole figure together, from the back to the front.
 import ../rules/curve { Curve, Side }
 import ../rules/grid { Corner, squares }
+import ../rules/lettering
 import ../rules/sketch { Wording }
 import ../rules/solution { Solution }
 import ./areas
 import ./frame { corner_point }
+import ./handles
+import ./letters
 import ./marks { Label, Mark, Outline, Point, ink, line }
 import ./numbers
 import ./palette { Palette }
@@ -18,7 +21,9 @@ pub fn draw(solution: Solution, colors: Palette) -> List<Mark> {
     drawn.append(curve_marks(solution.sketch.curve(side), colors))
   }
 
-  drawn.append(policy_marks.draw(solution, colors) + policy_marks.excess(solution, colors))
+  policy = policy_marks.draw(solution, colors) + policy_marks.excess(solution, colors)
+  taken = [handles.policy_point(solution)] + policy.flat_map(mark => mark.points_along())
+  drawn.append(policy + letters.draw(lettering.cells(solution), solution.market, taken))
 
   drawn + headings(solution.sketch.wording)
 }

@@ -38,3 +38,16 @@ test "every label is inside the figure" (generated: AnySketch) {
     expect 0.0 < label.at.x < frame.width and F64(label.size) < label.at.y < frame.height
   }
 }
+
+test "a letter is in the middle of its cell" {
+  // B is the buyers' part of the tax, from 0 to 30 units and from $8 to $12.
+  letter = labels(textbook(:tax, 600)).first_where(label => label.text == "B") else panic("no B")
+  expect letter.at.distance_to(corner_point(Corner { column: 3, row: 10 })) < 6.0
+}
+
+test "no letter covers another" (generated: AnySketch) {
+  places = labels(generated.sketch()).filter(label => label.name == "letter").map(label => label.at)
+  for i, place in places {
+    expect places[..i].all(other => other.distance_to(place) >= 19.0)
+  }
+}

@@ -39,3 +39,7 @@ pub fn nearest_corner(point: Point) -> Corner {
     row: ((bottom - point.y) / square_height).round().to_int_clamped(0, squares),
   }
 }
+
+pub fn is_on_paper(point: Point, margin: F64) -> Bool {
+  left + margin <= point.x <= right - margin and top + margin <= point.y <= bottom - margin
+}

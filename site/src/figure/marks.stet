@@ -41,6 +41,14 @@ pub fn Label.weight(self) -> Int {
 
 pub type Mark = outline(Outline) | label(Label)
 
+// Points along a centered label, close enough together that no letter fits between them.
+pub fn Mark.points_along(self) -> List<Point> {
+  :label(label) = self else return []
+  half = text_width(label.text, size: label.size) / 2.0
+  (start, end) = (label.at.plus(-half, -5.0), label.at.plus(half, -5.0))
+  List.filled_by(21, i => start.toward(end, F64(i) / 20.0))
+}
+
 // These four write the `d` of an SVG path.
 pub fn line(points: [Point]) -> Text {
   "M" + points.map(point => "{point.x.to_fixed(2)},{point.y.to_fixed(2)}").join(" ")

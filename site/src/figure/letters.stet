@@ -1,0 +1,89 @@
+// Puts each cell's letter inside it, or beside it on a pointer if it's too small.
+import ../rules/lettering { Cell, Sliver }
+import ../rules/market { Market }
+import ./frame { point_at, x_of, y_of }
+import ./marks { Label, Mark, Outline, Point, circle, ink, line }
+
+const radius = 9.5
+
+// `taken` has the middles of other things that a letter shouldn't cover.
+pub fn draw(cells: [Cell], market: Market, take taken: List<Point>) -> List<Mark> {
+  var pointers = List<Mark>(), badges = List<Mark>()
+
+  // The cells that have room go first, so that the others can keep clear of their letters.
+  for cell in cells.sorted_by(it => not has_room(it, market)) {
+    center = center_of(cell, market)
+    at = if has_room(cell, market) and is_clear(center, taken) {
+      center
+    } else {
+      clear_place(center, taken)
+    }
+
+    if at != center {
+      pointers.push(:outline(Outline {
+        name: "pointer",
+        path: line([center, at]) + circle(center, 1.5),
+        stroke: ink,
+        fill: ink,
+      }))
+    }
+
+    taken.push(at)
+    badges.push(:outline(Outline {
+      name: "letter-back",
+      path: circle(at, radius),
+      fill: "#fff",
+      stroke: ink,
+      width: 0.6,
+    }))
+
+    badges.push(:label(Label {
+      name: "letter",
+      text: cell.letter,
+      at: at.plus(0.0, 4.6),
+      size: 13,
+      is_bold: true,
+    }))
+  }
+
+  pointers + badges
+}
+
+// The sliver that has half of the cell's area on each side.
+fn middle_sliver(cell: Cell) -> Sliver {
+  var remaining = cell.area() / 2
+  for sliver in cell.slivers {
+    remaining -= sliver.high - sliver.low
+    if remaining < 0 { return sliver }
+  }
+
+  panic("a cell has some area")
+}
+
+fn center_of(cell: Cell, market: Market) -> Point {
+  Sliver { unit, low, high } = middle_sliver(cell)
+  point_at(market, unit, low).halfway_to(point_at(market, unit + 1, high))
+}
+
+fn has_room(cell: Cell, market: Market) -> Bool {
+  sliver = middle_sliver(cell)
+  height = y_of(market, sliver.low) - y_of(market, sliver.high)
+  width = x_of(market, cell.slivers.size) - frame.left
+  min(height, width) >= 2.0 * radius
+}
+
+fn is_clear(point: Point, taken: [Point]) -> Bool {
+  taken.all(other => other.distance_to(point) >= 2.0 * radius + 1.0)
+}
+
+// Looks in wider and wider rings, and on the right first, where the curves open out.
+fn clear_place(center: Point, taken: [Point]) -> Point {
+  for distance in [42.0, 64.0, 86.0] {
+    for angle in [0.0, 0.5, -0.5, 1.0, -1.0, 1.6, -1.6, 2.3, -2.3, 3.1] {
+      point = center.plus(distance * angle.cos(), distance * angle.sin())
+      if frame.is_on_paper(point, radius) and is_clear(point, taken) { return point }
+    }
+  }
+
+  center
+}
