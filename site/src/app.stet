@@ -3,6 +3,7 @@ import widgets/toasts
 import widgets/tooltips
 import ./figure/figure
 import ./gestures
+import ./views/answer_table { AnswerTable }
 import ./views/board { Board, Hint }
 import ./views/gains_panel { GainsPanel }
 import ./views/policy_panel { PolicyPanel }
@@ -42,6 +43,7 @@ view Page() {
         <PolicyPanel/>
         <GainsPanel solution={workspace.solution}/>
       </aside>
+      <AnswerTable solution={workspace.solution}/>
     </main>
     <tooltips.Tooltips/>
     <toasts.ToastList/>

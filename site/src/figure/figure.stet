@@ -51,7 +51,7 @@ fn through(corners: [Corner]) -> Text { line(corners.map(corner_point)) }
 
 fn curve_marks(curve: Curve, colors: Palette) -> List<Mark> {
   color = palette.curve_color(colors, curve.side)
-  end = curve.corners[curve.corners.size - 1]
+  end = curve.last_corner()
   is_on_right_edge = end.row != curve.side.last_row and end.row != 0
   at = corner_point(end).plus(19.0, if is_on_right_edge { 6.0 } else { -8.0 })
   initial = curve.side.label.first_bytes(1)

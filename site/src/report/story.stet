@@ -1,5 +1,7 @@
 // What happened to the market, in words.
+import ../rules/money
 import ../rules/solution { Solution }
+import ../rules/tidy
 
 // The policy as it's named in a sentence, such as "tax of $6 a unit".
 pub fn policy_phrase(solution: Solution) -> Text {
@@ -64,4 +66,48 @@ fn effect_on_prices(solution: Solution) -> Text {
     :quota if policy.is_auctioned => "Buyers pay {for_buyers} more, and each license sells for {solution.write(trade.buyers_pay - trade.sellers_get)}."
     :quota => "The price rises by {for_buyers}, which sellers keep."
   }
+}
+
+// What someone has to know to get the same answers, when the figure alone doesn't say.
+pub fn notes(solution: Solution) -> List<Text> {
+  var found = List<Text>()
+  if solution.sketch.policy.kind.is_limit() and not solution.is_slack() {
+    found.push(
+      "The units that still trade go to the buyers who value them most, "
+        + "from the sellers whose costs are lowest."
+    )
+  }
+
+  if not tidy.lands_on_whole_units(solution) {
+    found.push(
+      "Only whole units trade, so where lines cross partway through one, the quantity is "
+        + "the nearest whole number and a market price is the nearest cent that clears. "
+        + "Such a unit is shaded as a level bar of the same area."
+    )
+  }
+
+  if not tidy.is_in_whole_cents(solution) {
+    third = solution.write(money.from_cents(100) / 3)
+    found.push("A small fraction carries on from the last digit, so {third} is exactly a third.")
+  }
+
+  if reaches_edge(solution) {
+    found.push("A curve that reaches the edge of the paper is taken to run along it.")
+  }
+
+  found
+}
+
+// Whether any answer depends on a unit that's past the end of a curve.
+fn reaches_edge(solution: Solution) -> Bool {
+  sketch = solution.sketch
+  furthest = max(
+    solution.free.trade.quantity,
+    solution.wished_quantity() else solution.outcome.trade.quantity,
+  )
+  furthest == solution.market.size()
+    or [sketch.demand, sketch.supply].any(
+      curve => curve.corners[0].column > 0
+        or furthest > sketch.axes.units_at(curve.last_corner().column)
+    )
 }

@@ -30,3 +30,15 @@ test "a policy that does nothing, or stops everything, says so" {
   empty = Sketch(demand([(0, 3), (20, 3)]), supply([(0, 4), (20, 4)]))
   expect told(empty.with_policy(:tax, 100)).ends_with("The market still trades nothing.")
 }
+
+fn is_noted(sketch: Sketch, words: Str) -> Bool {
+  notes(sketch.solve()).any(note => note.contains(words))
+}
+
+test "a note appears only where the answers rest on it" {
+  expect notes(each(textbook(:tax, 600), textbook(:quota, 60)).solve()) == []
+  expect is_noted(textbook(:quota, 30), "value them most")
+  expect is_noted(textbook(:tax, 500), "nearest whole number")
+  expect is_noted(textbook(:free, 0).with_curve(supply([(10, 0), (10, 20)])), "edge of the paper")
+  expect is_noted(textbook(:quota, 20).with_curve(supply([(0, 3), (18, 9), (20, 9)])), "$0.33¹/₃")
+}

@@ -57,6 +57,8 @@ pub fn Curve.path(self) -> List<Corner> {
     + [Corner { column: squares, row: @side.last_row }]
 }
 
+pub fn Curve.last_corner(self) -> Corner { @corners[@corners.size - 1] }
+
 pub fn Curve.is_end(self, index: Int) -> Bool { index == 0 or index == @corners.size - 1 }
 
 // Takes a corner as near to the target as its neighbors allow. An end slides round the paper's

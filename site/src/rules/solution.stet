@@ -40,6 +40,10 @@ pub fn Solution.free_shapes(self, share: Share) -> List<Shape> {
 
 pub fn Solution.write(self, amount: Money) -> Text { @sketch.wording.currency.write(amount) }
 
+pub fn Solution.write_change(self, amount: Money) -> Text {
+  @sketch.wording.currency.write_change(amount)
+}
+
 // How many units buyers want under a ceiling that binds, or sellers offer under such a floor.
 pub fn Solution.wished_quantity(self) -> Units? {
   if @is_slack() { return none }

@@ -8,10 +8,14 @@ import ./sketch { Sketch }
 import ./solution { Solution }
 
 pub fn is_tidy(solution: Solution) -> Bool {
-  (free, outcome) = (solution.free, solution.outcome)
-  free.trade.quantity > 0
+  solution.free.trade.quantity > 0
     and lands_on_whole_units(solution)
-    and is_whole_cents(free.trade.buyers_pay)
+    and is_in_whole_cents(solution)
+}
+
+pub fn is_in_whole_cents(solution: Solution) -> Bool {
+  (free, outcome) = (solution.free, solution.outcome)
+  is_whole_cents(free.trade.buyers_pay)
     and solution.marked_prices().all(price => is_whole_cents(price))
     and Share.all.all(share => is_whole_cents(free.of(share)) and is_whole_cents(outcome.of(share)))
 }

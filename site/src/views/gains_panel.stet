@@ -33,7 +33,7 @@ pub view GainsPanel(solution: Solution) {
         change = outcome.of(share) - free.of(share)
         <dt><span class="dot fill-{share.name}"></span>{share.label}</dt>
         <dd class="change">
-          if change != 0 { {solution.sketch.wording.currency.write_change(change)} }
+          if change != 0 { {solution.write_change(change)} }
         </dd>
         <dd class="share">{solution.write(outcome.of(share))}</dd>
       }

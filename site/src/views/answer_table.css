@@ -1,0 +1,15 @@
+.answers { grid-column: 1 / -1; --background: var(--card) }
+.answers :global(td) { padding-block: 0.45rem; vertical-align: baseline }
+.answers :global(tbody tr:last-child) { --row-background: var(--muted) }
+
+small { display: block; color: var(--muted-foreground); font-size: 0.93em }
+.note { font-size: 0.93em }
+
+.letters {
+  margin-inline-start: 0.6rem;
+  padding: 0.05rem 0.5rem;
+  border: 1px solid var(--border);
+  border-radius: 1rem;
+  font-size: 0.87em;
+  white-space: nowrap;
+}

@@ -1,0 +1,48 @@
+// The worked answers, under the figure.
+import extra/data_table
+import ../report/answers { Answer }
+import ../report/story
+import ../rules/solution { Solution }
+
+const column_fields: List<Text> = ["label", "before", "after", "change"]
+
+fn columns(solution: Solution) -> List<data_table.Column> {
+  headings = answers.headings(solution)
+  List.filled_by(
+    headings.size,
+    i => data_table.column(
+      column_fields[i],
+      headings[i],
+      numeric: column_fields[i] == "change",
+      cell_class: "wrap",
+      has_data: false,
+    ),
+  )
+}
+
+pub view AnswerTable(solution: Solution) {
+  live table = data_table.table(answers.rows(solution), row => row.label, columns(solution))
+
+  <section class="panel answers">
+    <h2>"Worked answers"</h2>
+    <data_table.Table table={@table} label="Worked answers">
+      view cell(row, field) {
+        match field {
+          "label" => <div><strong>{row.label}</strong><small>{row.term}</small></div>
+          "before" => <Worked answer={row.before} class="before"/>
+          "after" => <Worked answer={row.after} class="after"/>
+          else => <strong class="difference">{row.change}</strong>
+        }
+      }
+    </data_table.Table>
+    for note in story.notes(solution) { <p class="note muted">{note}</p> }
+  </section>
+}
+
+view Worked(answer: Answer, ...div) {
+  <div ...>
+    <strong>{answer.value}</strong>
+    if not answer.letters.is_empty() { <span class="letters">{answer.letters}</span> }
+    for i, line in answer.working key i { <small>{line}</small> }
+  </div>
+}

@@ -1,0 +1,36 @@
+import test_tabs { css, open_tab }
+import ./steps { enter }
+
+with test_tabs
+
+test "the table gives each answer, its letters and its working" {
+  tab = open_tab("/")
+  expect tab.texts(css("thead th"))
+    == ["Measure", "Free market", "With a tax of $6 a unit", "Change"]
+  expect tab.texts(css(".before strong")).join(" ") == "50 $8 $8 $257.50 $125 $0 $0 $382.50"
+  expect tab.texts(css(".after strong")).join(" ") == "30 $12 $6 $97.50 $45 $180 $60 $382.50"
+  expect tab.texts(css(".difference")).join(" ") == "−20 +$4 −$2 −$160 −$80 +$180 +$60 $0"
+  expect tab.texts(css(".before .letters")) == ["A + B + E", "C + D + F"]
+  expect tab.texts(css(".after .letters")) == ["A", "D", "B + C", "E + F"]
+  expect tab.texts(css(".after small")) == [
+    "Units that are worth at least their cost + $6",
+    "From 0 to 15: ½ × 15 × ($7 + $3) = $75",
+    "From 15 to 30: ½ × 15 × ($15 − $12) = $22.50",
+    "From 0 to 30: ½ × 30 × ($6 − $3) = $45",
+    "From 0 to 30: 30 × ($12 − $6) = $180",
+    "From 30 to 50: ½ × 20 × ($12 − $6) = $60",
+    "$97.50 + $45 + $180 + $60",
+  ]
+}
+
+test "the table's columns and notes follow the policy" {
+  tab = open_tab("/")
+  expect tab.count(css(".note")) == 0
+  enter(tab, "Tax per unit", "5")
+  expect tab.has_text(css(".note"), "whole units")
+  tab.click("Free")
+  expect tab.texts(css("thead th")) == ["Measure", "Free market"]
+  tab.click("Ceiling")
+  expect tab.texts(css("thead th"))[2] == "With a price ceiling of $6"
+  expect tab.texts(css(".after strong")).join(" ") == "30 $6 $6 30 $277.50 $45 $0 $60 $382.50"
+}
