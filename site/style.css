@@ -22,7 +22,7 @@
   }
 
   aside { display: flex; flex-direction: column; gap: 0.85rem }
-  aside > :last-child { flex: 1 }
+  aside > :nth-child(2) { flex: 1 }
 
   .panel {
     display: flex;

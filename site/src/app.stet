@@ -7,6 +7,7 @@ import ./views/answer_table { AnswerTable }
 import ./views/board { Board, Hint }
 import ./views/gains_panel { GainsPanel }
 import ./views/policy_panel { PolicyPanel }
+import ./views/tidy_panel { TidyPanel }
 import ./views/top_bar { TopBar }
 import ./workspace
 
@@ -42,6 +43,7 @@ view Page() {
       <aside class="screen-only">
         <PolicyPanel/>
         <GainsPanel solution={workspace.solution}/>
+        <TidyPanel/>
       </aside>
       <AnswerTable solution={workspace.solution}/>
     </main>

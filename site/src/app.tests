@@ -85,3 +85,14 @@ test "a limit that doesn't bind changes nothing, and is labeled that way" {
   expect policy_tag(tab).ends_with(": not binding")
   expect legend(tab) == free_legend and tab.count(css(".area")) == 2
 }
+
+test "an awkward figure says so, and is tidied in one step" {
+  tab = open_tab("/")
+  expect tab.is_visible("Ready for an exam") and not tab.is_visible("Tidy up")
+  enter(tab, "Tax per unit", "5")
+  expect tab.is_visible("Exact, but awkward")
+  tab.click("Tidy up")
+  expect tab.is_visible("Ready for an exam") and policy_tag(tab) == "Tax $4.50"
+  tab.click("Undo")
+  expect policy_tag(tab) == "Tax $5"
+}

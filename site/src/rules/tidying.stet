@@ -1,0 +1,62 @@
+// Looks for a tidy figure that's close to the one that was drawn.
+import ./curve { Side }
+import ./sketch { Sketch }
+import ./solution { Solution }
+import ./tidy { is_tidy }
+
+// The search stops after this many pairs of curves, so that the page never seems to hang.
+const max_tries = 2500
+
+const directions: List<(Int, Int)> = [(0, 1), (0, -1), (1, 0), (-1, 0)]
+
+// Tries the curves as they are, then with a corner moved by one square, then by two, and so on.
+pub fn nearest_tidy(sketch: Sketch) -> Sketch? {
+  effect = effect_of(sketch.solve())
+  var seen = Set.of([sketch]), queue = Deque<Sketch>()
+  queue.push_back(sketch)
+  for _ in 0..max_tries {
+    candidate = try queue.pop_front()
+    if with_tidy_amount(candidate, effect) is some(found) { return found }
+    if seen.size >= max_tries { continue }
+    for neighbor in neighbors(candidate) {
+      if seen.add(neighbor) { queue.push_back(neighbor) }
+    }
+  }
+
+  none
+}
+
+// Tidying mustn't turn one sort of question into another.
+type Effect = changes_nothing | changes_trade | stops_trade
+
+fn effect_of(solution: Solution) -> Effect {
+  if solution.outcome.trade == solution.free.trade { return :changes_nothing }
+  if solution.outcome.trade.quantity > 0 { :changes_trade } else { :stops_trade }
+}
+
+fn neighbors(sketch: Sketch) -> List<Sketch> {
+  var found = List<Sketch>()
+  for side in Side.all {
+    for index in 0..sketch.curve(side).corners.size {
+      moved = directions.filter_map(((right, up)) => sketch.curve(side).nudged(index, right, up))
+      found.append(moved.map(curve => sketch.with_curve(curve)))
+    }
+  }
+
+  found
+}
+
+// Keeps the policy's amount if that's tidy, and otherwise tries a few steps each way.
+fn with_tidy_amount(sketch: Sketch, effect: Effect) -> Sketch? {
+  if not is_tidy(sketch.with_policy(:free, 0).solve()) { return none }
+  step = tidy.step(sketch.policy.kind, sketch.axes)
+  rounded = (sketch.policy.amount + step / 2).round_down(step)
+  candidates =
+    [sketch] + [0, 1, -1, 2, -2, 3, -3].map(steps => sketch.with_amount(rounded + steps * step))
+  for candidate in candidates {
+    solution = candidate.solve()
+    if is_tidy(solution) and effect_of(solution) == effect { return candidate }
+  }
+
+  none
+}
