@@ -1,10 +1,11 @@
 import widgets/shortcuts
 import widgets/toasts
 import widgets/tooltips
-import ./figure/figure
+import ./figure/figure { Look }
 import ./gestures
 import ./views/answer_table { AnswerTable }
 import ./views/board { Board, Hint }
+import ./views/figure_bar { FigureBar }
 import ./views/gains_panel { GainsPanel }
 import ./views/policy_panel { PolicyPanel }
 import ./views/tidy_panel { TidyPanel }
@@ -29,6 +30,8 @@ fn run(shortcut: Shortcut) {
 
 view Page() {
   var listener = shortcuts.Listener()
+  var look = Look {}
+  live marks = figure.draw(workspace.solution, @look)
 
   <div
     class="desk"
@@ -37,7 +40,8 @@ view Page() {
     <TopBar/>
     <main>
       <section class="panel drawing light">
-        <Board marks={figure.draw(workspace.solution, :color)}/>
+        <FigureBar look={edit @look}/>
+        <Board marks={@marks}/>
         <Hint/>
       </section>
       <aside class="screen-only">
@@ -45,7 +49,7 @@ view Page() {
         <GainsPanel solution={workspace.solution}/>
         <TidyPanel/>
       </aside>
-      <AnswerTable solution={workspace.solution}/>
+      <AnswerTable solution={workspace.solution} is_blank={@look.is_question}/>
     </main>
     <tooltips.Tooltips/>
     <toasts.ToastList/>

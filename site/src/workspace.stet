@@ -1,13 +1,14 @@
 // The sketch that's open, and its history.
 import extra/undo
 import ./rules/examples
-import ./rules/sketch { Sketch }
+import ./rules/sketch { Sketch, Wording }
 
 var kept = examples.first()
 
 // A gesture that's under way shows a draft, which becomes one step of the history when it ends.
 var draft: Sketch? = none
 var history = undo.History<Sketch>.new()
+var is_rewording = false
 
 pub live current = @draft else @kept
 pub live solution = @current.solve()
@@ -28,6 +29,16 @@ pub fn change(next: Sketch) {
   }
 
   @draft = none
+  @is_rewording = false
+}
+
+// A run of changes to the wording, such as each key of a title, is one step.
+pub fn reword(wording: Wording) {
+  next = @current.with_wording(wording)
+  if next == @current { return }
+  if @is_rewording { @kept = next }
+  change(next)
+  @is_rewording = true
 }
 
 pub fn step_back() {

@@ -1,30 +1,37 @@
 // Puts a whole figure together, from the back to the front.
-import ../rules/curve { Curve, Side }
+import ../rules/curve { Side }
 import ../rules/grid { Corner, squares }
 import ../rules/lettering
-import ../rules/sketch { Wording }
+import ../rules/sketch { Sketch, Wording }
 import ../rules/solution { Solution }
 import ./areas
 import ./frame { corner_point }
 import ./handles
 import ./letters
-import ./marks { Label, Mark, Outline, Point, ink, line }
+import ./marks { Label, Mark, Outline, Point, ink, line, text_width }
 import ./numbers
 import ./palette { Palette }
 import ./policy_marks
 
-pub fn draw(solution: Solution, colors: Palette) -> List<Mark> {
-  var drawn = paper()
-  drawn.append(areas.shaded(solution, colors) + areas.legend(solution, colors))
-  drawn.append(numbers.guides(solution) + numbers.on_axes(solution))
-  for side in Side.all {
-    drawn.append(curve_marks(solution.sketch.curve(side), colors))
+// A question is the figure without its shading or its answers.
+pub data Look { is_question: Bool = false, colors: Palette = :color }
+
+pub fn draw(solution: Solution, look: Look) -> List<Mark> {
+  var drawn = paper(), policy = policy_marks.draw(solution, look.colors)
+  if look.is_question {
+    drawn.push(instruction())
+  } else {
+    drawn.append(areas.shaded(solution, look.colors) + areas.legend(solution, look.colors))
+    policy.append(policy_marks.excess(solution, look.colors))
   }
 
-  policy = policy_marks.draw(solution, colors) + policy_marks.excess(solution, colors)
+  drawn.append(numbers.guides(solution) + numbers.on_axes(solution))
+  for side in Side.all {
+    drawn.append(curve_marks(solution.sketch, side, look.colors))
+  }
+
   taken = [handles.policy_point(solution)] + policy.flat_map(mark => mark.points_along())
   drawn.append(policy + letters.draw(lettering.cells(solution), solution.market, taken))
-
   drawn + headings(solution.sketch.wording)
 }
 
@@ -49,32 +56,55 @@ fn paper() -> List<Mark> {
 
 fn through(corners: [Corner]) -> Text { line(corners.map(corner_point)) }
 
-fn curve_marks(curve: Curve, colors: Palette) -> List<Mark> {
-  color = palette.curve_color(colors, curve.side)
-  end = curve.last_corner()
-  is_on_right_edge = end.row != curve.side.last_row and end.row != 0
-  at = corner_point(end).plus(19.0, if is_on_right_edge { 6.0 } else { -8.0 })
-  initial = curve.side.label.first_bytes(1)
+fn curve_marks(sketch: Sketch, side: Side, colors: Palette) -> List<Mark> {
+  color = palette.curve_color(colors, side)
   [
-    :outline(Outline { name: "curve", path: through(curve.corners), stroke: color, width: 3.0 }),
-    :label(Label { name: "curve-name", text: initial, at, size: 19, is_bold: true, color }),
+    :outline(Outline {
+      name: "curve",
+      path: through(sketch.curve(side).corners),
+      stroke: color,
+      width: 3.0,
+    }),
+    :label(Label {
+      name: "curve-name",
+      text: side.label,
+      at: name_place(sketch, side),
+      anchor: "start",
+      size: 15,
+      is_bold: true,
+      color,
+    }),
   ]
 }
 
+// A curve is named at its end, clear of the quantity axis and of the other curve's name.
+fn name_place(sketch: Sketch, side: Side) -> Point {
+  end = sketch.curve(side).last_corner()
+  beside = corner_point(end).plus(13.0, if end.row is 0 | grid.squares { -6.0 } else { 1.0 })
+  if side == :supply and end == sketch.demand.last_corner() {
+    beside.plus(0.0, -17.0)
+  } else {
+    beside
+  }
+}
+
+const middle = (frame.left + frame.right) / 2.0
+
 fn headings(wording: Wording) -> List<Mark> {
-  middle = (frame.left + frame.right) / 2.0
+  title_size =
+    [20, 18, 16].first_where(size => text_width(wording.title, size: size) < 740.0) else 14
   [
     :label(Label {
       name: "title",
       text: wording.title,
-      at: Point { x: middle, y: 34.0 },
-      size: 20,
+      at: Point { x: middle, y: 32.0 },
+      size: title_size,
       is_bold: true,
     }),
     :label(Label {
       name: "axis-name",
       text: wording.price_axis,
-      at: Point { x: 56.0, y: frame.top - 30.0 },
+      at: Point { x: 56.0, y: frame.top - 28.0 },
       anchor: "start",
     }),
     :label(Label {
@@ -83,4 +113,13 @@ fn headings(wording: Wording) -> List<Mark> {
       at: Point { x: middle, y: frame.bottom + 52.0 },
     }),
   ]
+}
+
+fn instruction() -> Mark {
+  :label(Label {
+    name: "instruction",
+    text: "Complete the table. Give each area by its letters, and work out its value.",
+    at: Point { x: middle, y: frame.height - 32.0 },
+    size: 16,
+  })
 }

@@ -2,7 +2,7 @@ import ../rules/samples { AnySketch, textbook }
 import ../rules/sketch { Sketch }
 
 fn labels(sketch: Sketch) -> List<Label> {
-  draw(sketch.solve(), :color)
+  draw(sketch.solve(), Look {})
     .filter_map(mark => if mark is :label(label) { some(label) } else { none })
 }
 

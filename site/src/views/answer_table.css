@@ -13,3 +13,5 @@ small { display: block; color: var(--muted-foreground); font-size: 0.93em }
   font-size: 0.87em;
   white-space: nowrap;
 }
+
+.blank { display: block; min-width: 5rem; height: 2.2rem; border-bottom: 1px dotted }

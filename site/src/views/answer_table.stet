@@ -20,15 +20,17 @@ fn columns(solution: Solution) -> List<data_table.Column> {
   )
 }
 
-pub view AnswerTable(solution: Solution) {
+pub view AnswerTable(solution: Solution, is_blank: Bool) {
+  live heading = if is_blank { "Your answers" } else { "Worked answers" }
   live table = data_table.table(answers.rows(solution), row => row.label, columns(solution))
 
   <section class="panel answers">
-    <h2>"Worked answers"</h2>
-    <data_table.Table table={@table} label="Worked answers">
+    <h2>{@heading}</h2>
+    <data_table.Table table={@table} label={@heading}>
       view cell(row, field) {
         match field {
           "label" => <div><strong>{row.label}</strong><small>{row.term}</small></div>
+          _ if is_blank => <span class="blank"></span>
           "before" => <Worked answer={row.before} class="before"/>
           "after" => <Worked answer={row.after} class="after"/>
           else => <strong class="difference">{row.change}</strong>

@@ -1,0 +1,43 @@
+import test_tabs { css, open_tab }
+import ./steps { legend, opening_legend, policy_tag }
+
+with test_tabs
+
+test "a question keeps the letters and the marked prices, and hides the answers" {
+  tab = open_tab("/")
+  tab.click("Ceiling")
+  answers = css(".area, .legend-amount, .excess-name, .before, .after, .difference")
+  expect tab.count(answers) == 3 + 4 + 1 + 3 * 9
+  tab.click("Question")
+  expect tab.count(answers) == 0 and tab.count(css(".blank")) == 3 * 9
+  expect tab.count(css(".letter")) == 6 and tab.texts(css(".key-price")) == ["$12", "$8", "$6"]
+}
+
+test "black and white swaps colors for hatching" {
+  tab = open_tab("/")
+  tab.click("Black and white")
+  expect tab.attribute(css(".area.buyers"), "fill") == "url(#rising)"
+  expect legend(tab) == opening_legend
+}
+
+test "new scales and a new currency reach the figure and the table" {
+  tab = open_tab("/")
+  tab.click("Labels and scales")
+  tab.type("Prices go up to", "$200")
+  tab.type("Quantities go up to", "20 units")
+  tab.type("Currency", "Euros")
+  expect policy_tag(tab) == "Tax €60" and legend(tab) == "€195 €90 €360 €120"
+  expect tab.texts(css(".after strong"))[..3] == ["6", "€120", "€60"]
+}
+
+test "a title shows as it's typed, outlasts its popover, and is undone in one step" {
+  tab = open_tab("/")
+  tab.click("Labels and scales")
+  tab.type("Title", "Fig")
+  tab.type("Title", "Figure 2")
+  tab.type("Quantity axis", "Cups")
+  tab.press("escape")
+  expect tab.texts(css(".title, .axis-name")) == ["Figure 2", "Price per bag", "Cups"]
+  tab.click("Undo")
+  expect tab.texts(css(".title")) == ["The market for coffee"] and tab.is_disabled("Undo")
+}
