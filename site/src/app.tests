@@ -96,3 +96,12 @@ test "an awkward figure says so, and is tidied in one step" {
   tab.click("Undo")
   expect policy_tag(tab) == "Tax $5"
 }
+
+test "an example replaces the sketch, and Undo brings that back" {
+  tab = open_tab("/")
+  tab.click("Examples")
+  tab.click("Concert tickets, step by step")
+  expect legend(tab) == "$100 $140 $200 $60"
+  tab.click("Undo")
+  expect legend(tab) == opening_legend
+}

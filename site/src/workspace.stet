@@ -3,7 +3,7 @@ import extra/undo
 import ./rules/examples
 import ./rules/sketch { Sketch, Wording }
 
-var kept = examples.first()
+var kept = examples.coffee()
 
 // A gesture that's under way shows a draft, which becomes one step of the history when it ends.
 var draft: Sketch? = none

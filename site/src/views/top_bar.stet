@@ -1,5 +1,7 @@
 // The page's name, and the commands that act on the whole sketch.
 import icons { Icon }
+import widgets/menus
+import ../rules/examples
 import ../workspace
 
 pub view TopBar() {
@@ -36,6 +38,16 @@ pub view TopBar() {
       >
         <Icon name={icons.redo_2}/>
       </button>
+      <ExamplesMenu/>
     </div>
   </header>
+}
+
+view ExamplesMenu() {
+  <menus.Menu>
+    view label() { <Icon name={icons.book_open}/>"Examples" }
+    for i, example in examples.all() key i {
+      <menus.MenuItem on.click={workspace.change(example)}>{example.wording.title}</menus.MenuItem>
+    }
+  </menus.Menu>
 }
