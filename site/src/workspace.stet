@@ -1,19 +1,23 @@
-// The sketch that's open, and its history.
+// The sketch that's open, which the browser saves, and its history.
+import router
+import storage
 import extra/undo
+import widgets/toasts
 import ./rules/examples
+import ./rules/link
 import ./rules/sketch { Sketch, Wording }
 
-var kept = examples.coffee()
+live saved = storage.slot("sketch", examples.coffee(), on.outside_change: forget_history())
 
 // A gesture that's under way shows a draft, which becomes one step of the history when it ends.
 var draft: Sketch? = none
 var history = undo.History<Sketch>.new()
 var is_rewording = false
 
-pub live current = @draft else @kept
+pub live current = @draft else @saved.value
 pub live solution = @current.solve()
 pub live is_previewing = @draft is not none
-pub live can_undo = @history.can_undo() or @current != @kept
+pub live can_undo = @history.can_undo() or @current != @saved.value
 pub live can_redo = @history.can_redo()
 
 pub fn preview(next: Sketch) { @draft = next }
@@ -23,9 +27,9 @@ pub fn cancel_preview() { @draft = none }
 pub fn keep_preview() { change(@current) }
 
 pub fn change(next: Sketch) {
-  if next != @kept {
-    @history.record(@kept)
-    @kept = next
+  if next != @saved.value {
+    @history.record(@saved.value)
+    @saved.set(next)
   }
 
   @draft = none
@@ -36,17 +40,43 @@ pub fn change(next: Sketch) {
 pub fn reword(wording: Wording) {
   next = @current.with_wording(wording)
   if next == @current { return }
-  if @is_rewording { @kept = next }
-  change(next)
+  if @is_rewording and not @is_previewing { @saved.set(next) } else { change(next) }
   @is_rewording = true
 }
 
 pub fn step_back() {
   keep_preview()
-  @history.undo(edit @kept)
+  var restored = copy @saved.value
+  if @history.undo(edit restored) { @saved.set(restored) }
 }
 
 pub fn step_forward() {
   keep_preview()
-  @history.redo(edit @kept)
+  var restored = copy @saved.value
+  if @history.redo(edit restored) { @saved.set(restored) }
+}
+
+// Once another tab has changed the sketch, Undo here would erase its work.
+fn forget_history() {
+  @history.clear()
+  @draft = none
+  @is_rewording = false
+}
+
+task open_link {
+  restart on router.fragment()
+
+  if not router.fragment().starts_with(link.prefix) { return }
+  if link.read(router.fragment()) is some(linked) {
+    if linked != @current {
+      toasts.show("This is the link's figure. Undo brings back the one before.")
+    }
+
+    change(linked)
+  } else {
+    toasts.show("That link is damaged, so its figure couldn't be opened.", kind: :warning)
+  }
+
+  // Otherwise a reload would open the link again, over any changes made since.
+  router.replace("/")
 }

@@ -1,4 +1,5 @@
 // A supply or demand curve, which is straight between its corners, and the ways to bend one.
+import json { Json }
 import ./grid { Corner, Gridline, squares }
 
 pub const max_corners = 8
@@ -33,6 +34,8 @@ pub type Curve { pub readonly side: Side, pub readonly corners: List<Corner> }
   claim every i in 1..@corners.size { @corners[i - 1] != @corners[i] }
   // It crosses the paper from edge to edge.
   claim @side.can_start_at(@corners[0]) and @side.can_end_at(@corners[@corners.size - 1])
+
+pub Curve is Json
 
 // Returns none if the corners don't make a curve. Every change to a curve goes through here.
 pub fn Curve.through(side: Side, corners: [Corner]) -> Curve? {

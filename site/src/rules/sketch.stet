@@ -1,4 +1,5 @@
 // All that a teacher sets up for one figure.
+import json { Json }
 import ./curve { Curve, Side }
 import ./grid { Axes }
 import ./market { Market }
@@ -22,6 +23,8 @@ pub type Sketch {
 }
   claim @demand.side == :demand and @supply.side == :supply
   claim @policy.amount <= @policy.kind.max_amount(@axes)
+
+pub Sketch is Json
 
 pub fn Sketch.new(
   demand: Curve,

@@ -1,0 +1,45 @@
+import test_tabs { css, open_tab }
+import ./rules/samples { textbook }
+import ./views/steps { legend, opening_legend, policy_tag }
+
+with test_tabs
+
+test "a change outlasts a reload, and so does undoing it" {
+  tab = open_tab("/")
+  tab.click("Quota")
+  tab.click("Floor")
+  tab.click("Undo")
+  tab.reload()
+  expect policy_tag(tab) == "Quota 30 units"
+}
+
+test "two tabs show one sketch, and neither can undo the other's work" {
+  (first, second) = (open_tab("/"), open_tab("/"))
+  first.click("Quota")
+  first.type("Slide the amount", "10")
+  second.click("Ceiling")
+  expect policy_tag(first) == "Ceiling $6" and first.is_disabled("Undo")
+}
+
+test "the page works if what was saved is damaged, or nothing can be saved" {
+  tab = open_tab("/")
+  tab.store(:local, "sketch", `{"demand":7}`)
+  tab.reload()
+  expect legend(tab) == opening_legend
+  tab.set_storage_full(true)
+  tab.click("Quota")
+  expect policy_tag(tab) == "Quota 30 units"
+}
+
+test "a link opens once, and can be undone" {
+  tab = open_tab("/#{link.write(textbook(:subsidy, 300))}")
+  expect legend(tab) == "$360 $180 −$180 $15"
+  tab.click("Undo")
+  tab.reload()
+  expect legend(tab) == opening_legend
+}
+
+test "a link that was cut short changes nothing, and says why" {
+  tab = open_tab("/#{link.write(textbook(:subsidy, 300)).first_bytes(99)}")
+  expect legend(tab) == opening_legend and tab.has_text(css(".toast"), "damaged")
+}
