@@ -47,4 +47,6 @@
 
 @media print {
   .desk .screen-only { display: none }
+  .desk { padding-inline: 0.75rem }
+  .drawing { max-width: 135mm; margin-inline: auto }
 }

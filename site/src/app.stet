@@ -37,7 +37,7 @@ view Page() {
     class="desk"
     on.keydown={if @listener.press(event, commands) is some(shortcut) { run(shortcut) }}
   >
-    <TopBar/>
+    <TopBar look={@look}/>
     <main>
       <section class="panel drawing light">
         <FigureBar look={edit @look}/>

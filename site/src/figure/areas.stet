@@ -15,11 +15,10 @@ table area_name(share: Share) -> Literal {
 }
 
 pub fn shaded(solution: Solution, colors: Palette) -> List<Mark> {
-  Share.all.filter(share => solution.outcome.of(share) != 0).map(share => Mark.outline(Outline {
-    name: area_name(share),
-    path: solution.shapes(share).map(shape => trace_shape(solution.market, shape)).join(""),
-    fill: fill_of(solution, share, colors),
-  }))
+  Share.all.filter(share => solution.outcome.of(share) != 0).map(share => {
+    path = solution.shapes(share).map(shape => trace_shape(solution.market, shape)).join("")
+    Mark.outline(painted(path, solution, share, colors))
+  })
 }
 
 fn trace_shape(market: Market, shape: Shape) -> Text {
@@ -31,8 +30,9 @@ fn trace_shape(market: Market, shape: Shape) -> Text {
   ])
 }
 
-fn fill_of(solution: Solution, share: Share, colors: Palette) -> Literal {
-  palette.fill(colors, share, solution.outcome.of(share) < 0)
+fn painted(path: Str, solution: Solution, share: Share, colors: Palette) -> Outline {
+  fill = palette.fill(colors, share, solution.outcome.of(share) < 0)
+  Outline { name: area_name(share), path, fill, opacity: palette.opacity(fill) }
 }
 
 pub fn legend(solution: Solution, colors: Palette) -> List<Mark> {
@@ -41,16 +41,10 @@ pub fn legend(solution: Solution, colors: Palette) -> List<Mark> {
 
 fn legend_entry(solution: Solution, share: Share, colors: Palette) -> List<Mark> {
   at = Point { x: 64.0 + 176.0 * F64(Int(share)), y: frame.height - 56.0 }
-  swatch = marks.box(at, 22.0, 36.0)
+  swatch = painted(marks.box(at, 22.0, 36.0), solution, share, colors)
   amount = solution.write(solution.outcome.of(share))
   [
-    :outline(Outline {
-      name: "swatch",
-      path: swatch,
-      fill: fill_of(solution, share, colors),
-      stroke: faint_ink,
-      width: 0.5,
-    }),
+    :outline(Outline { ..swatch, name: "swatch", stroke: faint_ink, width: 0.5 }),
     :label(Label {
       name: "legend-name",
       text: share.label,

@@ -12,6 +12,7 @@ pub fn Point.halfway_to(self, other: Point) -> Point { @toward(other, 0.5) }
 
 pub fn Point.distance_to(self, other: Point) -> F64 { (@x - other.x).hypot(@y - other.y) }
 
+pub const font: Literal = "Helvetica, Arial, sans-serif"
 pub const ink: Literal = "#1c2430"
 pub const faint_ink: Literal = "#69727f"
 
@@ -20,6 +21,7 @@ pub data Outline {
   name: Literal,
   path: Text,
   fill: Literal = "none",
+  opacity: F64 = 1.0,
   stroke: Literal = "none",
   width: F64 = 1.0,
   dashes: Literal = "none",

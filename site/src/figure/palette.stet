@@ -19,15 +19,20 @@ pub const hatchings: List<Hatching> = [
 
 // A subsidy's cost lies over the other areas, so it's hatched to let them show through.
 pub table fill(palette: Palette, share: Share, is_cost: Bool) -> Literal {
-  :color           | :buyers     | _     => "#3b82f659"
-  :color           | :sellers    | _     => "#f59e0b66"
-  :color           | :government | false => "#10a56f59"
+  :color           | :buyers     | _     => "#3b82f6"
+  :color           | :sellers    | _     => "#f59e0b"
+  :color           | :government | false => "#10a56f"
   :color           | :government | true  => "url(#spending)"
-  :color           | :lost       | _     => "#e0345580"
+  :color           | :lost       | _     => "#dc143c"
   :black_and_white | :buyers     | _     => "url(#rising)"
   :black_and_white | :sellers    | _     => "url(#falling)"
   :black_and_white | :government | _     => "url(#dots)"
-  :black_and_white | :lost       | _     => "#00000059"
+  :black_and_white | :lost       | _     => "#000000"
+}
+
+// Word processors don't all read a color's alpha, so the opacity is given apart from it.
+pub fn opacity(paint: Literal) -> F64 {
+  if paint.starts_with("url") { 1.0 } else { 0.38 }
 }
 
 pub table curve_color(palette: Palette, side: Side) -> Literal {

@@ -15,3 +15,8 @@ small { display: block; color: var(--muted-foreground); font-size: 0.93em }
 }
 
 .blank { display: block; min-width: 5rem; height: 2.2rem; border-bottom: 1px dotted }
+
+@media print {
+  .answers :global(table), .note { font-size: 8.5pt }
+  .answers :global(td) { height: auto; padding-block: 0.25rem }
+}

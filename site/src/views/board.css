@@ -31,3 +31,7 @@
   min-height: 2rem;
   text-align: center;
 }
+
+@media print {
+  .handles { visibility: hidden }
+}

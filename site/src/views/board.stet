@@ -36,7 +36,7 @@ pub view Board(marks: [Mark]) {
     }
   >
     <Picture marks={marks}/>
-    <g class="screen-only">
+    <g class="handles">
       <PolicyHandle at={handles.policy_point(workspace.solution)}/>
       for side in Side.all { <CurveHandles side={side}/> }
     </g>

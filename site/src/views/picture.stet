@@ -1,5 +1,5 @@
 // Draws a figure's marks on the screen.
-import ../figure/marks { Mark }
+import ../figure/marks { Mark, font }
 import ../figure/palette
 
 pub view Picture(marks: [Mark]) {
@@ -10,13 +10,14 @@ pub view Picture(marks: [Mark]) {
       </pattern>
     }
   </defs>
-  <g class="picture" font-family="Helvetica, Arial, sans-serif" stroke-linejoin="round">
+  <g class="picture" font-family={font} stroke-linejoin="round">
     for i, mark in marks key i {
       match mark {
         :outline(outline) => <path
           class={outline.name}
           d={outline.path}
           fill={outline.fill}
+          fill-opacity={outline.opacity}
           stroke={outline.stroke}
           stroke-width={outline.width}
           stroke-dasharray={outline.dashes}

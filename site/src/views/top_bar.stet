@@ -1,10 +1,12 @@
 // The page's name, and the commands that act on the whole sketch.
 import icons { Icon }
 import widgets/menus
+import ../figure/figure { Look }
 import ../rules/examples
 import ../workspace
+import ./export_menu { ExportMenu }
 
-pub view TopBar() {
+pub view TopBar(look: Look) {
   <header class="screen-only">
     <h1>
       <svg viewBox="0 0 24 24" aria-hidden="true">
@@ -39,6 +41,7 @@ pub view TopBar() {
         <Icon name={icons.redo_2}/>
       </button>
       <ExamplesMenu/>
+      <ExportMenu look={look}/>
     </div>
   </header>
 }
