@@ -78,6 +78,11 @@ pub fn notes(solution: Solution) -> List<Text> {
     )
   }
 
+  if solution.sketch.policy.kind == :quota and not solution.is_slack() {
+    handing = if solution.sketch.policy.is_auctioned { "auctions" } else { "gives" }
+    found.push("The government {handing} the quota's licenses to sellers.")
+  }
+
   if not tidy.lands_on_whole_units(solution) {
     found.push(
       "Only whole units trade, so where lines cross partway through one, the quantity is "

@@ -38,6 +38,8 @@ fn is_noted(sketch: Sketch, words: Str) -> Bool {
 test "a note appears only where the answers rest on it" {
   expect notes(each(textbook(:tax, 600), textbook(:quota, 60)).solve()) == []
   expect is_noted(textbook(:quota, 30), "value them most")
+  expect is_noted(textbook(:quota, 30), "gives the quota's licenses")
+  expect is_noted(textbook(:quota, 30).with_auction(true), "auctions the quota's licenses")
   expect is_noted(textbook(:tax, 500), "nearest whole number")
   expect is_noted(textbook(:free, 0).with_curve(supply([(10, 0), (10, 20)])), "edge of the paper")
   expect is_noted(textbook(:quota, 20).with_curve(supply([(0, 3), (18, 9), (20, 9)])), "$0.33¹/₃")
