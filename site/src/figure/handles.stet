@@ -36,35 +36,40 @@ pub fn bend_point(solution: Solution, curve: Curve, index: Size) -> Point? {
     )
 }
 
-// Finds the nearest corner or policy within reach of the pointer, or else the nearest piece of a
-// curve.
+// Finds what a press would take hold of. Corners and the policy's handle come before lines.
 pub fn handle_near(solution: Solution, pointer: Point, reach: F64) -> Handle? {
-  var all = [Handle { part: :policy, at: policy_point(solution) }]
-    + curve_handles(solution.sketch.demand, pointer)
-    + curve_handles(solution.sketch.supply, pointer)
-  all.retain(it => it.at.distance_to(pointer) <= reach)
-  all.sort_with((a, b) => a.at.distance_to(pointer) < b.at.distance_to(pointer))
+  curves = [solution.sketch.demand, solution.sketch.supply]
+  corners = curves.flat_map(corner_handles)
+  policy = Handle { part: :policy, at: policy_point(solution) }
+  (from, to) = policy_marks.ends(solution)
+  var lines = curves.flat_map(curve => bend_handles(curve, pointer))
+  lines.push(Handle { part: :policy, at: nearest_on(from, to, pointer) })
 
   // A corner can lie right on the wedge's handle. It then gets the middle, and leaves the rim.
-  all.first_where(it => it.part is :corner(_, _) and it.at.distance_to(pointer) <= reach / 2.0)
-    else all.first_where(it => it.part is not :bend(_, _))
-    else try all.first()
+  found = nearest(corners, pointer, reach / 2.0)
+    else nearest([policy] + corners, pointer, reach)
+    else try nearest(lines, pointer, reach)
+  if found.part is :policy { policy } else { found }
 }
 
-fn curve_handles(curve: Curve, pointer: Point) -> List<Handle> {
-  points = curve.corners.map(corner_point)
-  var found = List<Handle>()
-  for index, at in points {
-    found.push(Handle { part: :corner(curve.side, index), at })
-    if index > 0 {
-      found.push(Handle {
-        part: :bend(curve.side, index),
-        at: nearest_on(points[index - 1], at, pointer),
-      })
-    }
-  }
+fn nearest(handles: [Handle], pointer: Point, reach: F64) -> Handle? {
+  handles.filter(it => it.at.distance_to(pointer) <= reach).min_by(it => it.at.distance_to(pointer))
+}
 
-  found
+fn corner_handles(curve: Curve) -> List<Handle> {
+  List.filled_by(curve.corners.size, i => Handle {
+    part: :corner(curve.side, i),
+    at: corner_point(curve.corners[i]),
+  })
+}
+
+// Each piece of a curve can be bent at its nearest point to the pointer.
+fn bend_handles(curve: Curve, pointer: Point) -> List<Handle> {
+  points = curve.corners.map(corner_point)
+  List.filled_by(points.size - 1, i => Handle {
+    part: :bend(curve.side, i + 1),
+    at: nearest_on(points[i], points[i + 1], pointer),
+  })
 }
 
 fn nearest_on(from: Point, to: Point, pointer: Point) -> Point {

@@ -32,6 +32,11 @@ test "a limit's line follows its handle" {
   expect dragged(quota, policy_point(quota.solve()), at(3, 11)) == textbook(:quota, 15)
 }
 
+test "a limit can be pulled by its line too" {
+  expect dragged(textbook(:ceiling, 600), at(17, 6), at(16, 4)) == textbook(:ceiling, 400)
+  expect dragged(textbook(:quota, 30), at(6, 17), at(8, 16)) == textbook(:quota, 40)
+}
+
 test "a corner and the wedge can both be reached when they're in the same place" {
   solution = textbook(:free, 0).with_curve(demand([(0, 18), (10, 8), (20, 4)])).solve()
   expect handle_near(solution, at(10, 8), 16.0)?.part == Part.corner(:demand, 1)

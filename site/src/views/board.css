@@ -20,6 +20,7 @@
 .board:hover:not(.dragging) .bend, .bend:focus-visible { opacity: 1 }
 
 .policy-handle { fill: #5b34b8; stroke: white; stroke-width: 1.8; stroke-linejoin: round }
+.stem { stroke: #5b34b8; stroke-width: 1.5; stroke-dasharray: 2 3 }
 .arrows { fill: none; stroke-linecap: round }
 
 .hint {

@@ -2,7 +2,8 @@
 import widgets/toasts
 import ../figure/frame { corner_point, nearest_corner }
 import ../figure/handles { Handle }
-import ../figure/marks { Mark, Point }
+import ../figure/marks { Mark, Point, line }
+import ../figure/policy_marks
 import ../gestures
 import ../rules/curve { Side, max_corners }
 import ../rules/grid { Corner }
@@ -71,6 +72,9 @@ fn focus_selected() {
 }
 
 view PolicyHandle(at: Point) {
+  if workspace.current.policy.kind.is_limit() {
+    <path class="stem" d={line([policy_marks.ends(workspace.solution).1, at])}/>
+  }
   <g class="policy-handle" transform="translate({at.x} {at.y})">
     <path d="M0,-14 14,0 0,14 -14,0Z"/>
     if workspace.current.policy.kind is :ceiling | :floor {

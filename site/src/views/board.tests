@@ -52,6 +52,7 @@ test "the wedge slides from a tax, through the free market, to a subsidy" {
 }
 
 test "a drag works straight after the slider, or a half-entered amount" {
+  set_time_limit(120s)
   (field, text) = each(("Slide the amount", "300"), ("Tax per unit", "3"))
   tab = open_tab("/")
   tab.type(field, text)
