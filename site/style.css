@@ -40,9 +40,27 @@
 .panel h2 { margin: 0; font-size: 1.15rem }
 .panel p { margin: 0 }
 
+/* Pointing at a share picks out its area, which helps most where a subsidy's areas overlap. */
+.area { transition: opacity 150ms }
+
+main:has(.row-buyers:hover) .area:not(.buyers),
+main:has(.row-sellers:hover) .area:not(.sellers),
+main:has(.row-government:hover) .area:not(.government),
+main:has(.row-lost:hover) .area:not(.lost) {
+  opacity: 0.12;
+}
+
 @media screen and (max-width: 58rem) {
   .desk { padding-inline: 0.6rem }
   main { grid-template-columns: minmax(0, 1fr) }
+}
+
+/* On a phone the figure is half its size, so it takes all the width and its words are enlarged. */
+@media screen and (max-width: 32rem) {
+  .drawing { margin-inline: -0.6rem; padding-inline: 0; border-inline: 0; border-radius: 0 }
+  .drawing > div { padding-inline: 0.6rem }
+  .picture :is(.price, .quantity, .key-quantity, .axis-name, .legend-name) { font-size: 19px }
+  .picture :is(.letter, .key-price[font-size="14"]) { font-size: 17px }
 }
 
 @media print {

@@ -105,3 +105,15 @@ test "an example replaces the sketch, and Undo brings that back" {
   tab.click("Undo")
   expect legend(tab) == opening_legend
 }
+
+test "the page fits a phone, even with the longest numbers" {
+  set_time_limit(120s)
+  tab = open_tab("/")
+  tab.resize(360, 740)
+  tab.click("Examples")
+  tab.click("Rent control")
+  tab.press_in("Demand corner at 200 units, $0", "left")
+  tab.press_in("Supply corner at 160 units, $2,000", "right")
+  tab.click("Subsidy")
+  expect not tab.overflows_horizontally(css("html"))
+}

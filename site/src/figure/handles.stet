@@ -73,6 +73,7 @@ fn bend_handles(curve: Curve, pointer: Point) -> List<Handle> {
 }
 
 fn nearest_on(from: Point, to: Point, pointer: Point) -> Point {
+  if from == to { return from }
   along = (pointer.x - from.x) * (to.x - from.x) + (pointer.y - from.y) * (to.y - from.y)
   length = from.distance_to(to)
   from.toward(to, (along / (length * length)).clamp(0.0, 1.0))

@@ -20,3 +20,9 @@ small { display: block; color: var(--muted-foreground); font-size: 0.93em }
   .answers :global(table), .note { font-size: 8.5pt }
   .answers :global(td) { height: auto; padding-block: 0.25rem }
 }
+
+/* On a phone each row is a card, and a line of working needs all of its width. */
+@media screen and (max-width: 32rem) {
+  .answers :global(tr:has(.before small, .after small) td) { grid-column: 1 / -1 }
+  .answers :global(td) { padding-block: 0.2rem }
+}

@@ -24,7 +24,7 @@ pub view AnswerTable(solution: Solution, is_blank: Bool) {
   live heading = if is_blank { "Your answers" } else { "Worked answers" }
   live table = data_table.table(answers.rows(solution), row => row.label, columns(solution))
 
-  <section class="panel answers">
+  <section id="answers" class="panel answers">
     <h2>{@heading}</h2>
     <data_table.Table table={@table} label={@heading}>
       view cell(row, field) {

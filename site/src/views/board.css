@@ -14,7 +14,8 @@
 .corner { fill: white; stroke: currentColor; stroke-width: 2.5; transition: r 100ms }
 .corner:hover { r: 9.5px }
 .corner.selected { fill: currentColor }
-.corner:focus:not(:focus-visible), .bend:focus:not(:focus-visible) { outline: none }
+.corner:focus, .bend:focus:not(:focus-visible) { outline: none }
+.corner:focus-visible { stroke-width: 12; stroke-opacity: 0.3 }
 
 .bend { fill: white; stroke: currentColor; stroke-width: 1.3; opacity: 0; transition: opacity 150ms }
 .board:hover:not(.dragging) .bend, .bend:focus-visible { opacity: 1 }

@@ -26,8 +26,10 @@ pub view FigureBar(edit look: Look) {
       />
       "Black and white"
     </label>
-    <menus.Popover popup_label="Labels and scales" class="ghost end">
-      view label() { <Icon name={icons.pencil_ruler}/>"Labels and scales" }
+    <menus.Popover popup_label="Labels and scales" class="ghost end" aria-label="Labels and scales">
+      view label() {
+        <Icon name={icons.pencil_ruler}/><span class="wide-only">"Labels and scales"</span>
+      }
       <div class="stack"><WordingFields/><ScaleFields/></div>
     </menus.Popover>
   </div>

@@ -31,15 +31,20 @@ pub view GainsPanel(solution: Solution) {
     <dl>
       for share in Share.all {
         change = outcome.of(share) - free.of(share)
-        <dt><span class="dot fill-{share.name}"></span>{share.label}</dt>
-        <dd class="change">
-          if change != 0 { {solution.write_change(change)} }
-        </dd>
-        <dd class="share">{solution.write(outcome.of(share))}</dd>
+        <div class="row-{share.name}">
+          <dt><span class="dot fill-{share.name}"></span>{share.label}</dt>
+          <dd class="change">
+            if change != 0 { {solution.write_change(change)} }
+          </dd>
+          <dd class="share">{solution.write(outcome.of(share))}</dd>
+        </div>
       }
-      <dt class="total">"Free market's total"</dt>
-      <dd class="total">{solution.write(free.total())}</dd>
+      <div>
+        <dt class="total">"Free market's total"</dt>
+        <dd class="total">{solution.write(free.total())}</dd>
+      </div>
     </dl>
+    <button class="link" on.click={Window.scroll_to("answers")}>"See the working ↓"</button>
   </section>
 }
 

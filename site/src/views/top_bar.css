@@ -8,5 +8,5 @@ header {
 }
 
 h1 { display: flex; align-items: center; gap: 0.6rem; margin: 0; font-size: 1.35rem }
-h1 svg { width: 1.6rem }
-.row { --gap: 0.35rem }
+h1 img { width: 1.6rem }
+.row { --gap: 0.35rem; margin-inline-start: auto }

@@ -9,16 +9,7 @@ import ./export_menu { ExportMenu }
 pub view TopBar(look: Look) {
   <header class="screen-only">
     <h1>
-      <svg viewBox="0 0 24 24" aria-hidden="true">
-        <path d="M2,2 13,12 2,12Z" fill="#3b82f6"/>
-        <path d="M2,22 13,12 2,12Z" fill="#f59e0b"/>
-        <path
-          d="M2,2 23,21M2,22 23,3"
-          stroke="currentColor"
-          stroke-width="2"
-          stroke-linecap="round"
-        />
-      </svg>
+      <img src="/icon.svg" alt=""/>
       "Supply and Demand Sketcher"
     </h1>
     <div class="row">
