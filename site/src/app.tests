@@ -1,4 +1,7 @@
 import test_tabs { css, open_tab }
+import ./rules/link
+import ./rules/samples { demand, supply }
+import ./rules/sketch { Sketch }
 import ./views/steps { enter, free_legend, legend, opening_legend, policy_tag }
 
 with test_tabs
@@ -116,4 +119,22 @@ test "the page fits a phone, even with the longest numbers" {
   tab.press_in("Supply corner at 160 units, $2,000", "right")
   tab.click("Subsidy")
   expect not tab.overflows_horizontally(css("html"))
+}
+
+test "curves that never meet get a helpful sentence, under every policy" {
+  apart = Sketch(demand([(0, 3), (20, 3)]), supply([(0, 4), (20, 4)]))
+  tab = open_tab("/#{link.write(apart)}")
+  expect tab.is_visible("Left alone, the market trades nothing.")
+  for name in ["Tax", "Ceiling", "Floor", "Quota"] {
+    tab.click(name)
+    expect legend(tab) == "$0 $0 $0 $0" and tab.is_visible("There's no free-market trade")
+  }
+
+  tab.click("Subsidy")
+  expect legend(tab) == "$150 $150 −$400 $100"
+}
+
+test "random use breaks nothing" {
+  set_time_limit(5m)
+  open_tab("/").run_random_steps(150)
 }

@@ -1,4 +1,4 @@
-import ../rules/samples { textbook }
+import ../rules/samples { AnySketch, textbook }
 import ../rules/sketch { Sketch }
 
 fn after(sketch: Sketch, label: Str) -> Answer? {
@@ -29,4 +29,49 @@ test "only a price limit that binds has a row for its excess" {
 
 test "there's no price when nothing is sold" {
   expect after(textbook(:quota, 0), "Price buyers pay") == Answer { value: "No sales" }
+}
+
+// Reads an amount back from the table's text, such as "−$1,200.33¹/₃".
+fn read_money(text: Str) -> Money {
+  (whole, decimals) = text.cut('.')
+  cents = read_digits(whole, "0123456789") * 100 + read_digits(decimals else "", "0123456789")
+  over = max(read_digits(text, "₀₁₂₃₄₅₆₇₈₉"), 1)
+  size =
+    cents * money.ticks_per_cent + money.ticks_per_cent / over * read_digits(text, "⁰¹²³⁴⁵⁶⁷⁸⁹")
+  if text.starts_with("−") { -size } else { size }
+}
+
+fn read_digits(text: Str, digits: Str) -> Int {
+  var number = 0
+  for char in text.chars {
+    (earlier, rest) = digits.cut_text("{char}")
+    if rest is not none { number = number * 10 + earlier.char_count() }
+  }
+
+  number
+}
+
+// Does a line's arithmetic as a student would, and checks it against what the line says.
+fn redo(line: Str) -> Money {
+  (formula, stated) = (line.cut(':').1 else "").cut('=')
+  (factors, bracket) = formula.cut('(')
+  [first, sign, second] = (bracket else "").words().list() else panic("a bracket has two terms")
+  height = read_money(first) + read_money(second) * (if sign == "+" { 1 } else { -1 })
+  area = read_money(stated else "")
+  expect read_digits(factors, "0123456789") * height
+    == area * (if factors.contains("½") { 2 } else { 1 })
+  area
+}
+
+test "as it's printed, the working is right and the answers add up" (generated: AnySketch) {
+  table = rows(generated.sketch().solve())
+  (shares, total) = (table.filter(row => not row.term.is_empty()), table[table.size - 1])
+  expect shares.size == 4 and total.after.value == total.before.value
+  expect shares.sum(row => read_money(row.after.value)) == read_money(total.before.value)
+  for row in shares {
+    expect read_money(row.after.value) - read_money(row.before.value) == read_money(row.change)
+    for answer in [row.before, row.after] {
+      expect answer.working.sum(line => redo(line)) == read_money(answer.value).abs()
+    }
+  }
 }

@@ -1,6 +1,6 @@
 import ./grid { Axes }
 import ./money { Currency, from_cents }
-import ./samples { demand, supply, textbook_market }
+import ./samples { AnySketch, demand, supply, textbook_market }
 
 // Describes each shape by its units and the heights of its two sides.
 fn described(share: Share, market: Market, trade: Trade) -> List<Text> {
@@ -34,4 +34,25 @@ test "a unit in which the curves cross is a bar of its own" {
   market = Market(demand([(0, 18), (18, 0)]), supply([(0, 7), (20, 7)]), Axes { quantity: :to_20 })
   expect described(:buyers, market, market.clear(from_cents(30)))
     == ["0-10 $10.70 $0.70", "10-11 $0.20 $0.20"]
+}
+
+test "buyers' and sellers' shapes run from their curve to their price" (generated: AnySketch) {
+  solution = generated.sketch().solve()
+  (market, trade) = (solution.market, solution.outcome.trade)
+  for shape in solution.shapes(:buyers) {
+    expect shape.bottom == Edge { left: trade.buyers_pay, right: trade.buyers_pay }
+    expect follows(shape, shape.top, market.demand) and shape.to <= trade.quantity
+  }
+
+  for shape in solution.shapes(:sellers) {
+    expect shape.top == Edge { left: trade.sellers_get, right: trade.sellers_get }
+    expect follows(shape, shape.bottom, market.supply) and shape.to <= trade.quantity
+  }
+}
+
+// An edge has both ends on its curve, unless it's one unit's level bar.
+fn follows(shape: Shape, edge: Edge, curve: schedule.Schedule) -> Bool {
+  middle = curve.at(shape.from).middle
+  if shape.width() == 1 and edge == (Edge { left: middle, right: middle }) { return true }
+  curve.passes_through(shape.from, edge.left) and curve.passes_through(shape.to, edge.right)
 }

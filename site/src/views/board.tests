@@ -105,3 +105,14 @@ test "only a corner between the ends can be removed" {
   tab.click("Remove corner")
   expect tab.count(css(".corner")) == 5
 }
+
+test "a curve with eight corners says why it won't bend again" {
+  tab = open_tab("/")
+  for column in [5, 8, 12, 14, 16, 17] {
+    hold(tab, (column, 18 - column), (column, 18 - column))
+    tab.pointer_up()
+  }
+
+  expect tab.count(css(".handles-demand .corner")) == 8 and legend(tab) == opening_legend
+  expect tab.has_text(css(".toast"), "A curve can have 8 corners.")
+}
