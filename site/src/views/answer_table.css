@@ -23,6 +23,6 @@ small { display: block; color: var(--muted-foreground); font-size: 0.93em }
 
 /* On a phone each row is a card, and a line of working needs all of its width. */
 @media screen and (max-width: 32rem) {
-  .answers :global(tr:has(.before small, .after small) td) { grid-column: 1 / -1 }
+  .answers :global(:is(tr:has(.letters), tr:has(.letters) > *)) { display: block }
   .answers :global(td) { padding-block: 0.2rem }
 }
