@@ -35,6 +35,7 @@ pub fn free_outcome(market: Market) -> Outcome {
 
 pub fn outcome_under(market: Market, policy: Policy) -> Outcome {
   require policy.fits(market)
+  claim never panics
   claim result.trade == policy.trade_in(market)
 
   // The four shares add up exactly to the free market's total.

@@ -58,6 +58,7 @@ pub fn Shape.double_area(self) -> Money { (@left_side() + @right_side()) * @widt
 // Returns the shapes to shade for a share, from left to right.
 pub fn shapes_of(share: Share, market: Market, trade: Trade) -> List<Shape> {
   proved require market.is_voluntary(trade)
+  claim never panics
 
   // Their area is exactly the answer. A subsidy's cost is the only one that's negative.
   claim result.sum(shape => shape.double_area())

@@ -19,6 +19,8 @@ pub type Solution {
   claim if @sketch.policy.is_slack(@market) { @outcome == @free }
 
 pub fn Solution.new(sketch: Sketch) -> Solution {
+  claim never panics
+
   market = sketch.market()
   Solution {
     sketch,
