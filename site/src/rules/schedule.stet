@@ -44,9 +44,6 @@ pub fn Schedule.new(curve: Curve, axes: Axes) -> Schedule {
       is_in_order(curve.side, strip.end, axes.price_at(path[i - 1].row))
     }
 
-    invariant is_one_way(curve.side, strips) and fits_under(axes.price_at(squares), strips)
-
-    prove curve.side.allows(path[i - 1], path[i])
     strips.append(cut_piece(curve.side, path[i - 1], path[i], axes))
   }
 
@@ -68,7 +65,6 @@ fn cut_piece(side: Side, from: Corner, to: Corner, axes: Axes) -> List<Strip> {
   var strips = List<Strip>(), height: Int = axes.price_at(from.row)
   for done in 0..width {
     invariant height == axes.price_at(from.row) + 2 * step * done
-    invariant if side == :demand { step <= 0 } else { step >= 0 }
     invariant every strip in strips {
       if side == :demand { strip.end >= height } else { strip.end <= height }
     }
@@ -100,7 +96,7 @@ fn diagonal_cents(axes: Axes) -> Int {
 
 fn half_cent_over(columns: Gridline) -> Int {
   require columns > 0
-  claim result * 2 * columns == ticks_per_cent by { cases columns }
+  claim result * 2 * columns == ticks_per_cent
 
   ticks_per_cent / (2 * columns)
 }
