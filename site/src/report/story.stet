@@ -11,30 +11,20 @@ pub fn policy_phrase(solution: Solution) -> Text {
 
 pub fn tell(solution: Solution) -> Text {
   (free, trade) = (solution.free.trade, solution.outcome.trade)
-  if solution.sketch.policy.kind == :free {
-    return "Left alone, the market trades {free_phrase(solution)}."
-  }
-
   subject = "The {policy_phrase(solution)}"
-  if trade == free {
-    verdict = if solution.is_slack() {
-      "is not binding, so it changes nothing"
-    } else {
-      "changes nothing"
-    }
-
-    return "{subject} {verdict}. The market still trades {free_phrase(solution)}."
+  unchanged = "changes nothing. The market still trades {free_phrase(solution)}."
+  if solution.sketch.policy.kind == :free {
+    "Left alone, the market trades {free_phrase(solution)}."
+  } else if solution.is_slack() {
+    "{subject} is not binding, so it {unchanged}"
+  } else if trade == free or max(free.quantity, trade.quantity) == 0 {
+    "{subject} {unchanged}"
+  } else if trade.quantity == 0 {
+    total = solution.write(solution.free.total())
+    "{subject} stops all trade, and the free market's {total} is lost."
+  } else {
+    "{subject} {effect_on_trade(free.quantity, trade.quantity)}. {effect_on_prices(solution)}"
   }
-
-  if trade.quantity > 0 {
-    return "{subject} {effect_on_trade(free.quantity, trade.quantity)}. {effect_on_prices(solution)}"
-  }
-
-  if free.quantity == 0 {
-    return "{subject} changes nothing. The market still trades nothing."
-  }
-
-  "{subject} stops all trade, and the free market's {solution.write(solution.free.total())} is lost."
 }
 
 fn units(count: Int) -> Text { count.with_noun("unit", "units") }
@@ -58,12 +48,13 @@ fn effect_on_prices(solution: Solution) -> Text {
   for_buyers = solution.write((trade.buyers_pay - solution.free.trade.buyers_pay).abs())
   for_sellers = solution.write((trade.sellers_get - solution.free.trade.sellers_get).abs())
   excess = units((solution.wished_quantity() else trade.quantity) - trade.quantity)
+  license = solution.write(trade.buyers_pay - trade.sellers_get)
   match policy.kind {
     :free | :tax => "Buyers bear {for_buyers} of it, and sellers bear {for_sellers}."
     :subsidy => "Buyers get {for_buyers} of it, and sellers get {for_sellers}."
     :ceiling => "At that price there's a shortage of {excess}."
     :floor => "At that price sellers can't find buyers for {excess}."
-    :quota if policy.is_auctioned => "Buyers pay {for_buyers} more, and each license sells for {solution.write(trade.buyers_pay - trade.sellers_get)}."
+    :quota if policy.is_auctioned => "Buyers pay {for_buyers} more, and a license costs {license}."
     :quota => "The price rises by {for_buyers}, which sellers keep."
   }
 }

@@ -16,8 +16,7 @@ test "each policy's story gives its effect on trade and on prices" {
       + "At that price there's a shortage of 45 units."
   expect told(textbook(:floor, 1000)).ends_with("can't find buyers for 30 units.")
   expect told(textbook(:quota, 30)).ends_with("The price rises by $4, which sellers keep.")
-  expect told(textbook(:quota, 30).with_auction(true))
-    .ends_with("$4 more, and each license sells for $6.")
+  expect told(textbook(:quota, 30).with_auction(true)).ends_with("$4 more, and a license costs $6.")
 }
 
 test "a policy that does nothing, or stops everything, says so" {

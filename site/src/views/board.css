@@ -17,7 +17,14 @@
 .corner:focus, .bend:focus:not(:focus-visible) { outline: none }
 .corner:focus-visible { stroke-width: 12; stroke-opacity: 0.3 }
 
-.bend { fill: white; stroke: currentColor; stroke-width: 1.3; opacity: 0; transition: opacity 150ms }
+.bend {
+  fill: white;
+  stroke: currentColor;
+  stroke-width: 1.3;
+  opacity: 0;
+  transition: opacity 150ms;
+}
+
 .board:hover:not(.dragging) .bend, .bend:focus-visible { opacity: 1 }
 
 .policy-handle { fill: #5b34b8; stroke: white; stroke-width: 1.8; stroke-linejoin: round }

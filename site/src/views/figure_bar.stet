@@ -64,7 +64,7 @@ view WordingFields() {
   </label>
 }
 
-// Any more than this wouldn't fit across the figure at a size that can be read.
+// More than 90 letters wouldn't fit across the figure at a size that can be read.
 view Caption(label: Str, text: Text, on.edit: Text) {
   <label>{label}<input maxlength="90" value={text} on.input={on.edit(value)}/></label>
 }

@@ -19,7 +19,14 @@ header { display: flex; align-items: center; justify-content: space-between }
 .fill-lost { background: var(--lost) }
 
 dl { display: grid; grid-template-columns: 1fr auto auto; gap: 0; margin: 0 }
-dl div { display: grid; grid-column: 1 / -1; grid-template-columns: subgrid; padding-block: 0.25rem }
+
+dl div {
+  display: grid;
+  grid-column: 1 / -1;
+  grid-template-columns: subgrid;
+  padding-block: 0.25rem;
+}
+
 .link { align-self: start; margin-top: auto }
 dt { display: flex; align-items: center; gap: 0.5rem; color: inherit; font: inherit }
 dd { margin: 0; padding-inline-start: 0.9rem; text-align: end; font-variant-numeric: tabular-nums }

@@ -23,7 +23,8 @@ pub view PolicyPanel() {
     <tabs.Panel id="policy" class="stack">
       if @chosen.kind == :free {
         <p class="muted">
-          "Choose a policy, or pull the diamond out of the crossing: left for a tax, and right for a subsidy."
+          "Choose a policy, or pull the diamond out of the crossing: "
+          "left for a tax, and right for a subsidy."
         </p>
       } else {
         <Amount key={@chosen.kind}/>
