@@ -138,3 +138,15 @@ test "random use breaks nothing" {
   set_time_limit(5m)
   open_tab("/").run_random_steps(150)
 }
+
+test "the legend's swatches match the areas, and no two are alike" {
+  tab = open_tab("/")
+  tab.click(each("Tax", "Subsidy", "Black and white"))
+  for (name, label) in [
+    ("buyers", "Buyers' gains"), ("sellers", "Sellers' gains"), ("government", "Net revenue"),
+    ("lost", "Lost value"),
+  ] {
+    fill = tab.attribute(css(".area.{name}"), "fill") else ""
+    expect tab.texts(css(".swatch[fill='{fill}'] + .legend-name")) == [label]
+  }
+}

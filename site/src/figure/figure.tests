@@ -51,3 +51,44 @@ test "no letter covers another" (generated: AnySketch) {
     expect places[..i].all(other => other.distance_to(place) >= 19.0)
   }
 }
+
+// On the textbook's paper, a unit is 6 wide and a dollar is 21 high.
+fn place(units: Int, dollars: Int) -> Point {
+  Point { x: F64(100 + 6 * units), y: F64(510 - 21 * dollars) }
+}
+
+fn paths(sketch: Sketch, name: Str) -> List<Text> {
+  var found = List<Text>()
+  for mark in draw(sketch.solve(), Look {}) {
+    if mark is :outline(outline) and outline.name == name { found.push(outline.path) }
+  }
+
+  found
+}
+
+fn is_near(sketch: Sketch, text: Str, point: Point) -> Bool {
+  labels(sketch).any(label => label.text == text and label.at.distance_to(point) <= 30.0)
+}
+
+test "the curves, their names and the axes' numbers are where they belong" {
+  sketch = textbook(:tax, 600)
+  expect paths(sketch, "curve")
+    == [line([place(0, 18), place(90, 0)]), line([place(0, 3), place(100, 13)])]
+  expect is_near(sketch, "Demand", place(90, 0)) and is_near(sketch, "Supply", place(100, 13))
+  for dollars in 0..=20 by 2 { expect is_near(sketch, "${dollars}", place(0, dollars)) }
+  for units in 0..=100 by 10 { expect is_near(sketch, "{units}", place(units, 0)) }
+}
+
+test "each policy's line is at its amount" {
+  expect paths(textbook(:tax, 600), "policy") == [line([place(30, 6), place(30, 12)])]
+  expect paths(textbook(:floor, 1100), "policy") == [line([place(0, 11), place(100, 11)])]
+  expect paths(textbook(:quota, 70), "policy") == [line([place(70, 0), place(70, 20)])]
+}
+
+test "a ceiling's guides reach the curves, and its bracket spans the shortage" {
+  sketch = textbook(:ceiling, 600)
+  across = [(30, 6), (30, 12), (50, 8)].map(((q, p)) => line([place(0, p), place(q, p)]))
+  down = [(30, 12), (60, 6), (50, 8)].map(((q, p)) => line([place(q, 0), place(q, p)]))
+  expect paths(sketch, "guides") == [(across + down).join("")]
+  expect paths(sketch, "excess") == ["M280.00,391.00 280.00,398.00 460.00,398.00 460.00,391.00"]
+}

@@ -46,6 +46,7 @@ test "the PNG file is three times the figure's size, and is named for its versio
 test "the handout has its answers on the second sheet only" {
   sheets = download(open_tab("/"), "Save the question and its key").text()
   [_, question, key] = sheets.split_text("<section>").list() else panic("there are two sheets")
+  expect key.contains("Price buyers pay<small></small></th><td><b>$8</b><i></i></td><td><b>$12</b>")
   expect question.contains("<svg") and question.contains("With a tax of $6 a unit")
   for answer in [
     "$97.50",
