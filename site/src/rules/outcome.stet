@@ -28,7 +28,8 @@ pub fn Outcome.total(self) -> Money { @buyers + @sellers + @government + @lost }
 
 pub fn free_outcome(market: Market) -> Outcome {
   claim never panics
-  claim result.trade == market.free_trade() and result.government == 0 and result.lost == 0
+  claim result.trade == market.free_trade() and result == settle(market, result.trade)
+  claim result.government == 0 and result.lost == 0
 
   settle(market, market.free_trade())
 }
@@ -36,7 +37,7 @@ pub fn free_outcome(market: Market) -> Outcome {
 pub fn outcome_under(market: Market, policy: Policy) -> Outcome {
   require policy.fits(market)
   claim never panics
-  claim result.trade == policy.trade_in(market)
+  claim result.trade == policy.trade_in(market) and result == settle(market, result.trade)
 
   // The four shares add up exactly to the free market's total.
   claim result.buyers + result.sellers + result.government + result.lost

@@ -56,6 +56,11 @@ pub fn Policy.trade_in(self, market: Market) -> Trade {
   claim if @kind == :tax { market.is_cleared_by(result, @price()) }
   claim if @kind == :subsidy { market.is_cleared_by(result, -@price()) }
 
+  claim if @kind is :tax | :subsidy {
+    min(result.buyers_pay, result.sellers_get) <= market.free_trade().buyers_pay
+      and market.free_trade().buyers_pay <= max(result.buyers_pay, result.sellers_get)
+  }
+
   // A price limit that binds sets the price, and stops no sale that both sides want at that price.
   claim if @kind is :ceiling | :floor and not @is_slack(market) {
     result.buyers_pay == @price()
