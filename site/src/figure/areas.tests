@@ -1,18 +1,22 @@
-import ../rules/samples { AnySketch, textbook }
+import ../rules/samples { AnySketch, demand, supply, textbook }
+import ../rules/sketch { Sketch }
 
-// Measures a path of polygons by the shoelace formula, knowing nothing of how it was made.
-fn measure(path: Str) -> F64 {
-  var total = 0.0
+// Measures a path of polygons by the shoelace formula, knowing nothing of how it was made. Lengths
+// are in hundredths, as they're written, so that the measuring adds no error of its own.
+fn double_area(path: Str) -> Int {
+  var total = 0
   for piece in path.replace("Z", "").split('M') {
     points = piece.words().list().map(read_point)
     for i, from in points {
       to = points[(i + 1) % points.size]
-      total += (from.x * to.y - to.x * from.y) / 2.0
+      total += hundredths(from.x) * hundredths(to.y) - hundredths(to.x) * hundredths(from.y)
     }
   }
 
   total
 }
+
+fn hundredths(length: F64) -> Int { (100.0 * length).round().to_int() else panic("it's finite") }
 
 fn read_point(text: Str) -> Point {
   numbers = text.split(',').list().map(it => it.to_float() else panic("a point is two numbers"))
@@ -32,15 +36,24 @@ test "a tax's revenue is drawn between $6 and $12, as far as 30 units" {
     == "M100.00,258.00 280.00,258.00 280.00,384.00 100.00,384.00Z"
 }
 
-test "each area that's drawn measures what its answer says" (generated: AnySketch) {
-  solution = generated.sketch().solve()
-  paper_area = (frame.right - frame.left) * (frame.bottom - frame.top)
-  paper_value = F64(solution.market.top()) * F64(solution.market.size())
+fn expect_areas_to_measure_up(solution: Solution) {
+  (width, height) = (hundredths(frame.right - frame.left), hundredths(frame.bottom - frame.top))
+  paper_value = i128(solution.market.top()) * solution.market.size()
 
   // A path's heights are rounded to a hundredth, all along the paper.
-  rounding = 0.01 * (frame.right - frame.left)
+  rounding = width
   for share in Share.all {
-    expected = F64(solution.outcome.of(share).abs()) / paper_value * paper_area
-    expect (measure(path_of(solution, share)) - expected).abs() <= rounding
+    drawn = paper_value * double_area(path_of(solution, share))
+    expected = i128(solution.outcome.of(share).abs()) * 2 * width * height
+    expect (drawn - expected).abs() <= paper_value * 2 * rounding
   }
+}
+
+test "each area that's drawn measures what its answer says" (generated: AnySketch) {
+  expect_areas_to_measure_up(generated.sketch().solve())
+}
+
+test "an area measures up when both its edges are rounded by half a hundredth, right across" {
+  apart = Sketch(demand([(0, 20), (20, 1)]), supply([(0, 0), (20, 11)]))
+  expect_areas_to_measure_up(apart.with_policy(:subsidy, 1011).solve())
 }

@@ -1,4 +1,5 @@
-import ../rules/samples { AnySketch, textbook }
+import ../rules/policy { Kind }
+import ../rules/samples { AnySketch, demand, supply, textbook }
 import ../rules/sketch { Sketch }
 
 fn labels(sketch: Sketch) -> List<Label> {
@@ -45,11 +46,19 @@ test "a letter is in the middle of its cell" {
   expect letter.at.distance_to(corner_point(Corner { column: 3, row: 10 })) < 6.0
 }
 
-test "no letter covers another" (generated: AnySketch) {
-  places = labels(generated.sketch()).filter(label => label.name == "letter").map(label => label.at)
+fn expect_letters_apart(sketch: Sketch) {
+  places = labels(sketch).filter(label => label.name == "letter").map(label => label.at)
   for i, place in places {
     expect places[..i].all(other => other.distance_to(place) >= 19.0)
   }
+}
+
+test "no letter covers another" (generated: AnySketch) { expect_letters_apart(generated.sketch()) }
+
+test "letters find room when the whole market is in a corner of the paper" {
+  cramped = Sketch(demand([(0, 2), (1, 0)]), supply([(0, 0), (20, 1)]))
+  (kind, amount) = each((Kind.floor, 16), (Kind.tax, 50), (Kind.subsidy, 50), (Kind.quota, 2))
+  expect_letters_apart(cramped.with_policy(kind, amount))
 }
 
 // On the textbook's paper, a unit is 6 wide and a dollar is 21 high.

@@ -76,9 +76,11 @@ fn is_clear(point: Point, taken: [Point]) -> Bool {
   taken.all(other => other.distance_to(point) >= 2.0 * radius + 1.0)
 }
 
-// Looks in wider and wider rings, and on the right first, where the curves open out.
+// Looks in wider and wider rings, and on the right first, where the curves open out. In a
+// corner of the paper, most of each ring is off it, so the rings go on as far as it's wide.
 fn clear_place(center: Point, taken: [Point]) -> Point {
-  for distance in [42.0, 64.0, 86.0] {
+  for ring in 0..26 {
+    distance = 42.0 + 22.0 * F64(ring)
     for angle in [0.0, 0.5, -0.5, 1.0, -1.0, 1.6, -1.6, 2.3, -2.3, 3.1] {
       point = center.plus(distance * angle.cos(), distance * angle.sin())
       if frame.is_on_paper(point, radius) and is_clear(point, taken) { return point }

@@ -1,4 +1,4 @@
-import ./samples { any_curve, corners, demand, supply }
+import ./samples { AnyCurve, corners, demand, supply }
 
 fn at(column: Gridline, row: Gridline) -> Corner { Corner { column, row } }
 
@@ -40,11 +40,11 @@ test "a full curve takes no more corners" {
 
 test "moving a corner leaves the others alone" (
   side: Side,
-  points: List<Corner>,
+  generated: AnyCurve,
   pick: u8,
   target: Corner,
 ) {
-  before = any_curve(side, points)
+  before = generated.curve(side)
   index = pick % before.corners.size
   expect before.moved(index, before.corners[index]) == before
   after = before.moved(index, target) else return

@@ -18,15 +18,25 @@ pub fn supply(points: [(Gridline, Gridline)]) -> Curve {
   Curve.through(:supply, corners(points)) else panic("that isn't a supply curve")
 }
 
-// Makes a curve out of any points, by putting their columns and their rows in order.
-pub fn any_curve(side: Side, points: [Corner]) -> Curve {
-  kept = points[..min(points.size, max_corners)]
-  var columns = kept.map(it => it.column).sorted()
-  var rows = kept.map(it => it.row).sorted()
-  if kept.size < 2 { (columns, rows) = ([0, squares], [1, 18]) }
+// A test that takes one of these can get any curve that the page allows. An end that isn't at the
+// side of the paper is at its top or bottom.
+pub data AnyCurve {
+  first: Corner,
+  bends: List<Corner>,
+  last: Corner,
+  starts_at_side: Bool,
+  ends_at_side: Bool,
+}
+
+// Puts the columns and the rows in order, and then pushes each end out to its edge.
+pub fn AnyCurve.curve(self, side: Side) -> Curve {
+  points = [@first] + @bends[..min(@bends.size, max_corners - 2)] + [@last]
+  var columns = points.map(it => it.column).sorted()
+  var rows = points.map(it => it.row).sorted()
   if side == :demand { rows.reverse() }
-  columns[0] = 0
-  columns[columns.size - 1] = squares
+  end = points.size - 1
+  if @starts_at_side { columns[0] = 0 } else { rows[0] = side.first_row }
+  if @ends_at_side { columns[end] = squares } else { rows[end] = side.last_row }
 
   var path = List<Corner>()
   for i, column in columns {
@@ -34,7 +44,32 @@ pub fn any_curve(side: Side, points: [Corner]) -> Curve {
     if not path.has(corner) { path.push(corner) }
   }
 
+  // Both ends can land on the same corner of the paper.
+  if path.size == 1 { return textbook(:free, 0).curve(side) }
   Curve.through(side, path) else panic("sorted corners make a curve")
+}
+
+test "a generated curve can start and end on either of the edges that it may" {
+  wanted = each(
+    demand([(0, 18), (20, 4)]),
+    demand([(0, 18), (3, 9), (12, 0)]),
+    demand([(5, 20), (20, 4)]),
+    demand([(7, 20), (7, 0)]),
+    supply([(0, 3), (20, 13)]),
+    supply([(0, 3), (9, 5), (14, 20)]),
+    supply([(4, 0), (20, 13)]),
+    supply([(4, 0), (5, 1), (5, 3), (8, 3), (9, 9), (11, 10), (12, 19), (16, 20)]),
+  )
+
+  generated = AnyCurve {
+    first: wanted.corners[0],
+    bends: wanted.corners[1..wanted.corners.size - 1],
+    last: wanted.last_corner(),
+    starts_at_side: wanted.corners[0].column == 0,
+    ends_at_side: wanted.last_corner().column == squares,
+  }
+
+  expect generated.curve(wanted.side) == wanted
 }
 
 // Demand is P = 18 - Q/5 and supply is P = 3 + Q/10, so they cross at 50 units and $8.
@@ -50,8 +85,8 @@ pub fn trade(quantity: Units, buyers_pay: Cents, sellers_get: Cents) -> Trade {
 
 // A test that takes one of these gets a sketch of any shape, with its policy anywhere on the paper.
 pub data AnySketch {
-  demand: List<Corner>,
-  supply: List<Corner>,
+  demand: AnyCurve,
+  supply: AnyCurve,
   axes: Axes,
   kind: Kind,
   reach: u8,
@@ -59,6 +94,6 @@ pub data AnySketch {
 }
 
 pub fn AnySketch.sketch(self) -> Sketch {
-  free = Sketch(any_curve(:demand, @demand), any_curve(:supply, @supply), axes: @axes)
+  free = Sketch(@demand.curve(:demand), @supply.curve(:supply), axes: @axes)
   free.with_policy(@kind, @kind.max_amount(@axes) * @reach / 255).with_auction(@is_auctioned)
 }

@@ -1,5 +1,5 @@
 import ./money { from_cents }
-import ./samples { any_curve, demand, supply }
+import ./samples { AnyCurve, demand, supply }
 
 test "a unit is worth the curve's height at its middle" {
   schedule = Schedule(demand([(0, 18), (8, 10), (20, 4)]), Axes { quantity: :to_20 })
@@ -18,10 +18,10 @@ test "an upright curve offers the same at any price" {
 
 test "a schedule goes through every corner of its curve" (
   side: Side,
-  points: List<Corner>,
+  generated: AnyCurve,
   axes: Axes,
 ) {
-  curve = any_curve(side, points)
+  curve = generated.curve(side)
   schedule = Schedule(curve, axes)
   for corner in curve.corners {
     expect schedule.passes_through(axes.units_at(corner.column), axes.price_at(corner.row))
