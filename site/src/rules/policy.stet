@@ -72,6 +72,21 @@ pub fn Policy.trade_in(self, market: Market) -> Trade {
 
   claim if @kind == :quota and not @is_slack(market) { result.quantity == @amount }
 
+  // Its prices are where it meets the curves, and at the top of any upright piece.
+  claim if @kind == :quota and not @is_slack(market) {
+    market.demand.is_highest_at(@amount, result.buyers_pay)
+      and if @is_auctioned {
+        market.supply.is_highest_at(@amount, result.sellers_get)
+      } else {
+        result.sellers_get == result.buyers_pay
+      }
+  }
+
+  // A quota never makes the goods cheaper, and nobody is paid to take a license.
+  claim if @kind == :quota {
+    result.buyers_pay >= market.free_trade().buyers_pay and result.buyers_pay >= result.sellers_get
+  }
+
   if @is_slack(market) { return market.free_trade() }
   match @kind {
     :free => market.free_trade()

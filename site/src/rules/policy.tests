@@ -1,4 +1,4 @@
-import ./samples { demand, supply, textbook_market, trade }
+import ./samples { demand, stepped, supply, textbook_market, trade }
 
 fn under(kind: Kind, amount: Amount) -> Trade {
   Policy { kind, amount }.trade_in(textbook_market())
@@ -19,6 +19,15 @@ test "a quota's price goes to sellers, less what they bid for licenses" {
   expect under(:quota, 30) == trade(30, 1200, 1200)
   auction = Policy { kind: :quota, amount: 30, is_auctioned: true }
   expect auction.trade_in(textbook_market()) == trade(30, 1200, 600)
+}
+
+test "a quota that meets an upright piece takes the price at its top" {
+  (market, given) = (stepped(:free, 0).market(), Policy { kind: :quota, amount: 40 })
+  expect given.trade_in(market) == trade(40, 1700, 1700)
+  auction = Policy { ..given, is_auctioned: true }
+  expect auction.trade_in(market) == trade(40, 1700, 600)
+  expect Policy { ..auction, amount: 39 }.trade_in(market) == trade(39, 1705, 295)
+  expect Policy { ..auction, amount: 41 }.trade_in(market) == trade(41, 1290, 615)
 }
 
 test "a limit right at the free market's trade doesn't bind, and the next one does" {

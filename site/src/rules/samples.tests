@@ -77,6 +77,13 @@ pub fn textbook(kind: Kind, amount: Int) -> Sketch {
   Sketch(demand([(0, 18), (18, 0)]), supply([(0, 3), (20, 13)])).with_policy(kind, amount)
 }
 
+// At 40 units, demand drops from $17 to $13 and supply jumps from $3 to $6. They go on to cross at
+// 68 units and $10.20.
+pub fn stepped(kind: Kind, amount: Int) -> Sketch {
+  Sketch(demand([(0, 19), (8, 17), (8, 13), (20, 7)]), supply([(0, 1), (8, 3), (8, 6), (20, 15)]))
+    .with_policy(kind, amount)
+}
+
 pub fn textbook_market() -> Market { textbook(:free, 0).market() }
 
 pub fn trade(quantity: Units, buyers_pay: Cents, sellers_get: Cents) -> Trade {

@@ -114,6 +114,13 @@ pub fn Schedule.passes_through(self, quantity: Units, price: Price) -> Bool {
     and is_in_order(@side, price, @at(quantity).start)
 }
 
+// The curve goes through this point, and through none that's right above it.
+pub spec fn Schedule.is_highest_at(self, quantity: Units, price: Price) -> Bool {
+  @passes_through(quantity, price) and every other: Price {
+    if @passes_through(quantity, other) { other <= price }
+  }
+}
+
 // How many units are wanted, or offered, at a price.
 pub fn Schedule.quantity_at(self, price: Price) -> Units {
   claim result <= @strips.size
