@@ -13,6 +13,7 @@ pub data Trade { quantity: Units, buyers_pay: Price, sellers_get: Price }
 pub fn Market.new(demand: Curve, supply: Curve, axes: Axes) -> Market {
   require demand.side == :demand and supply.side == :supply
   claim result.top() == axes.price_at(squares)
+  claim result.demand.follows(demand, axes) and result.supply.follows(supply, axes)
 
   Market { demand: Schedule(demand, axes), supply: Schedule(supply, axes) }
 }

@@ -32,14 +32,44 @@ spec fn fits_under(top: Price, strips: [Strip]) -> Bool {
   every strip in strips { strip.start <= top and strip.end <= top }
 }
 
+// Each unit's strip starts and ends on the curve as it's drawn. Past the curve's ends, it lies
+// along the paper's edge.
+pub spec fn Schedule.follows(self, curve: Curve, axes: Axes) -> Bool {
+  (corners, top) = (curve.corners, axes.price_at(squares))
+  (before, after) = if curve.side == :demand { (top, 0) } else { (0, top) }
+  @top == top
+    and @strips.size == axes.units_at(squares)
+    and (every i in 1..corners.size { lie_along(@strips, corners[i - 1], corners[i], axes) })
+    and every unit, strip in @strips {
+      (unit >= axes.units_at(corners[0].column) or strip.middle == before)
+        and (unit < axes.units_at(curve.last_corner().column) or strip.middle == after)
+    }
+}
+
+spec fn lie_along(strips: [Strip], from: Corner, to: Corner, axes: Axes) -> Bool {
+  (first, end) = (axes.units_at(from.column), axes.units_at(to.column))
+  end <= strips.size
+    and every unit in first..end { is_on_piece(strips[unit], unit - first, from, to, axes) }
+}
+
+// Whether a strip is on the straight line between two corners, this many units from the first.
+spec fn is_on_piece(strip: Strip, along: Int, from: Corner, to: Corner, axes: Axes) -> Bool {
+  width = axes.units_at(to.column) - axes.units_at(from.column)
+  rise = axes.price_at(to.row) - axes.price_at(from.row)
+  (strip.start - axes.price_at(from.row)) * width == rise * along
+    and (strip.end - strip.start) * width == rise
+}
+
 pub fn Schedule.new(curve: Curve, axes: Axes) -> Schedule {
   claim result.side == curve.side and result.top == axes.price_at(squares)
   claim result.strips.size == axes.units_at(squares)
+  claim result.follows(curve, axes)
 
   path = curve.path()
   var strips = List<Strip>()
   for i in 1..path.size {
     invariant strips.size == axes.units_at(path[i - 1].column)
+    invariant every done in 1..i { lie_along(strips, path[done - 1], path[done], axes) }
     invariant every strip in strips {
       is_in_order(curve.side, strip.end, axes.price_at(path[i - 1].row))
     }
@@ -54,6 +84,7 @@ pub fn Schedule.new(curve: Curve, axes: Axes) -> Schedule {
 fn cut_piece(side: Side, from: Corner, to: Corner, axes: Axes) -> List<Strip> {
   require side.allows(from, to)
   claim result.size == axes.units_at(to.column) - axes.units_at(from.column)
+  claim every along, strip in result { is_on_piece(strip, along, from, to, axes) }
   claim is_one_way(side, result)
   claim every strip in result {
     is_in_order(side, axes.price_at(from.row), strip.start)
