@@ -49,6 +49,7 @@ pub fn Policy.is_slack(self, market: Market) -> Bool {
 pub fn Policy.trade_in(self, market: Market) -> Trade {
   require @fits(market)
   claim @permits(result) and market.is_voluntary(result)
+  claim if @kind == :free { result == market.free_trade() }
 
   // A limit is called slack exactly when it changes nothing.
   claim if @kind.is_limit() { @is_slack(market) == (result == market.free_trade()) }

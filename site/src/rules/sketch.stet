@@ -78,4 +78,9 @@ pub fn Sketch.amount_text(self) -> Text {
 
 pub fn Sketch.market(self) -> Market { Market(@demand, @supply, @axes) }
 
-pub fn Sketch.solve(self) -> Solution { Solution(self) }
+pub fn Sketch.solve(self) -> Solution {
+  claim never panics
+  claim result.sketch == self
+
+  Solution(self)
+}

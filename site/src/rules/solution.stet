@@ -12,6 +12,11 @@ pub type Solution {
   pub readonly free: Outcome,
   pub readonly outcome: Outcome,
 }
+  // The market is the one that was drawn, and the outcomes are those without and with its policy.
+  claim @market.demand.follows(@sketch.demand, @sketch.axes)
+  claim @market.supply.follows(@sketch.supply, @sketch.axes)
+  claim @free == outcome.free_outcome(@market)
+  claim @sketch.policy.fits(@market) and @outcome == outcome.outcome_under(@market, @sketch.policy)
   claim @market.is_voluntary(@free.trade) and @market.is_voluntary(@outcome.trade)
   // The page shows no answers but a Solution's, so its two main rules are repeated here.
   claim @outcome.buyers + @outcome.sellers + @outcome.government + @outcome.lost
@@ -20,6 +25,7 @@ pub type Solution {
 
 pub fn Solution.new(sketch: Sketch) -> Solution {
   claim never panics
+  claim result.sketch == sketch
 
   market = sketch.market()
   Solution {
@@ -30,13 +36,24 @@ pub fn Solution.new(sketch: Sketch) -> Solution {
   }
 }
 
-pub fn Solution.is_slack(self) -> Bool { @sketch.policy.is_slack(@market) }
+// Every "not binding" on the page comes from here.
+pub fn Solution.is_slack(self) -> Bool {
+  claim result == (@sketch.policy.kind is :ceiling | :floor | :quota and @outcome == @free)
+
+  @sketch.policy.is_slack(@market)
+}
 
 pub fn Solution.shapes(self, share: Share) -> List<Shape> {
+  claim never panics
+  claim result.sum(shape => shape.double_area()) == 2 * @outcome.of(share).abs()
+
   shading.shapes_of(share, @market, @outcome.trade)
 }
 
 pub fn Solution.free_shapes(self, share: Share) -> List<Shape> {
+  claim never panics
+  claim result.sum(shape => shape.double_area()) == 2 * @free.of(share)
+
   shading.shapes_of(share, @market, @free.trade)
 }
 
