@@ -55,6 +55,52 @@ pub fn Shape.right_side(self) -> Price { @top.right - @bottom.right }
 
 pub fn Shape.double_area(self) -> Money { (@left_side() + @right_side()) * @width() }
 
+// Each shape is where a textbook puts the share, and they go from left to right with no overlap.
+pub spec fn are_in_place(shapes: [Shape], share: Share, market: Market, trade: Trade) -> Bool {
+  are_in_order(shapes) and every shape in shapes { shape.is_part_of(share, market, trade) }
+}
+
+spec fn are_in_order(shapes: [Shape]) -> Bool {
+  every i in 1..shapes.size { shapes[i - 1].to <= shapes[i].from }
+}
+
+// This checks `region_of`, and so mustn't call it.
+spec fn Shape.is_part_of(self, share: Share, market: Market, trade: Trade) -> Bool {
+  (traded, free) = (trade.quantity, market.free_trade().quantity)
+  (paid, kept) = (Bound.price(trade.buyers_pay), Bound.price(trade.sellers_get))
+  match share {
+    :buyers => @to <= traded and @spans(:demand, paid, market)
+    :sellers => @to <= traded and @spans(kept, :supply, market)
+    :government => @to <= traded and (@spans(paid, kept, market) or @spans(kept, paid, market))
+    :lost => (traded <= @from and @to <= free and @spans(:demand, :supply, market))
+      or (free <= @from and @to <= traded and @spans(:supply, :demand, market))
+  }
+}
+
+// Its top and bottom lie along these bounds, or it's a level bar for one unit in which they cross.
+spec fn Shape.spans(self, upper: Bound, lower: Bound, market: Market) -> Bool {
+  every unit in @from..@to { @fills(unit, upper.at(market, unit), lower.at(market, unit)) }
+}
+
+spec fn Shape.fills(self, unit: Int, upper: Strip, lower: Strip) -> Bool {
+  (along, width) = (unit - @from, @to - @from)
+  if upper.start < lower.start or upper.end < lower.end {
+    @top.has(Edge { left: upper.middle, right: upper.middle }, along, width)
+      and @bottom.has(Edge { left: lower.middle, right: lower.middle }, along, width)
+  } else {
+    @top.has(Edge { left: upper.start, right: upper.end }, along, width)
+      and @bottom.has(Edge { left: lower.start, right: lower.end }, along, width)
+  }
+}
+
+// Whether this is an edge's part over one unit, which is some way along its width.
+spec fn Edge.has(self, part: Edge, along: Int, width: Int) -> Bool {
+  opaque
+
+  rise = part.right - part.left
+  part.left == @left + rise * along and @right == @left + rise * width
+}
+
 // Returns the shapes to shade for a share, from left to right.
 pub fn shapes_of(share: Share, market: Market, trade: Trade) -> List<Shape> {
   proved require market.is_voluntary(trade)
@@ -63,6 +109,7 @@ pub fn shapes_of(share: Share, market: Market, trade: Trade) -> List<Shape> {
   // Their area is exactly the answer. A subsidy's cost is the only one that's negative.
   claim result.sum(shape => shape.double_area())
     == 2 * outcome.settle(market, trade).of(share).abs()
+  claim are_in_place(result, share, market, trade)
 
   region_of(share, market, trade).shapes(market)
 }
@@ -75,11 +122,19 @@ fn Region.shapes(self, market: Market) -> List<Shape> {
 
   claim result.sum(shape => shape.double_area())
     == 2 * (@area_up_to(market, @to) - @area_up_to(market, @from))
+  claim are_in_order(result)
+  claim every shape in result {
+    @from <= shape.from and shape.to <= @to and shape.spans(@top, @bottom, market)
+  }
 
   var shapes = List<Shape>()
   for unit in @from..@to {
     invariant shapes.sum(shape => shape.double_area())
       == 2 * (@area_up_to(market, unit) - @area_up_to(market, @from))
+    invariant are_in_order(shapes)
+    invariant every shape in shapes {
+      @from <= shape.from and shape.to <= unit and shape.spans(@top, @bottom, market)
+    }
 
     (top, bottom) = (@top.at(market, unit), @bottom.at(market, unit))
     if top.middle > bottom.middle { add_on(edit shapes, one_unit(unit, top, bottom)) }
@@ -91,6 +146,7 @@ fn Region.shapes(self, market: Market) -> List<Shape> {
 // If the bounds cross partway through a unit, it's shaded as a level bar of the same area.
 fn one_unit(unit: Units, top: Strip, bottom: Strip) -> Shape {
   claim result.width() == 1 and result.double_area() == 2 * (top.middle - bottom.middle)
+  claim result.from == unit and result.fills(unit, top, bottom)
 
   is_crossed = top.start < bottom.start or top.end < bottom.end
   Shape {
@@ -125,6 +181,9 @@ fn add_on(edit shapes: List<Shape>, next: Shape) {
 fn Shape.joined(self, next: Shape) -> Shape? {
   proved require next.width() == 1
   claim if result is some(wider) { wider.double_area() == @double_area() + next.double_area() }
+  claim if result is some(wider) {
+    wider.from == @from and wider.to == next.to and wider.includes(self) and wider.includes(next)
+  }
 
   if @to != next.from
       or not @top.runs_into(next.top, @width())
@@ -140,7 +199,32 @@ fn Shape.joined(self, next: Shape) -> Shape? {
   }
 }
 
+// Over the units of a part, the whole has the same top and bottom.
+spec fn Shape.includes(self, part: Shape) -> Bool {
+  every unit in part.from..part.to {
+    every upper: Strip {
+      every lower: Strip {
+        not part.fills(unit, upper, lower) or @fills(unit, upper, lower)
+      }
+    }
+  }
+}
+
 fn Edge.runs_into(self, next: Edge, width: Units) -> Bool {
+  proved require width > 0
+
+  // The edge that the two make together goes wherever either of them did.
+  spec whole = Edge { left: @left, right: next.right }
+  claim every part: Edge {
+    every along: Int {
+      if result and @has(part, along, width) { whole.has(part, along, width + 1) }
+    }
+  }
+
+  claim every part: Edge {
+    if result and next.has(part, 0, 1) { whole.has(part, width, width + 1) }
+  }
+
   @right == next.left and @right - @left == (next.right - next.left) * width
 }
 

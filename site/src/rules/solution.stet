@@ -46,6 +46,7 @@ pub fn Solution.is_slack(self) -> Bool {
 pub fn Solution.shapes(self, share: Share) -> List<Shape> {
   claim never panics
   claim result.sum(shape => shape.double_area()) == 2 * @outcome.of(share).abs()
+  claim shading.are_in_place(result, share, @market, @outcome.trade)
 
   shading.shapes_of(share, @market, @outcome.trade)
 }
@@ -53,6 +54,7 @@ pub fn Solution.shapes(self, share: Share) -> List<Shape> {
 pub fn Solution.free_shapes(self, share: Share) -> List<Shape> {
   claim never panics
   claim result.sum(shape => shape.double_area()) == 2 * @free.of(share)
+  claim shading.are_in_place(result, share, @market, @free.trade)
 
   shading.shapes_of(share, @market, @free.trade)
 }
