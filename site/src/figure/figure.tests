@@ -1,5 +1,5 @@
 import ../rules/policy { Kind }
-import ../rules/samples { AnySketch, demand, supply, textbook }
+import ../rules/samples { AnySketch, demand, stepped, supply, textbook }
 import ../rules/sketch { Sketch }
 
 fn labels(sketch: Sketch) -> List<Label> {
@@ -18,6 +18,8 @@ test "the axes mark each price and quantity that the areas need" {
   expect texts(textbook(:ceiling, 600), "key-quantity") == ["30", "50", "60"]
   expect texts(textbook(:floor, 1000), "key-price") == ["$10", "$8", "$7"]
   expect texts(textbook(:floor, 1000), "key-quantity") == ["40", "50", "70"]
+  expect texts(stepped(:ceiling, 400), "key-price") == ["$17", "$10.20", "$4"]
+  expect texts(stepped(:floor, 1500), "key-price") == ["$15", "$10.20", "$6"]
 }
 
 test "a plain number gives way to a key one" {

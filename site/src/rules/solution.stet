@@ -67,6 +67,22 @@ pub fn Solution.write_change(self, amount: Money) -> Text {
 
 // How many units buyers want under a ceiling that binds, or sellers offer under such a floor.
 pub fn Solution.wished_quantity(self) -> Units? {
+  spec policy = @sketch.policy
+  claim (result is not none) == (policy.kind is :ceiling | :floor and @outcome != @free)
+  claim if result is some(wished) {
+    every unit in 0..@market.size() {
+      (unit < wished)
+        == if policy.kind == :ceiling {
+          @market.value(unit) >= policy.price()
+        } else {
+          @market.cost(unit) <= policy.price()
+        }
+    }
+  }
+
+  // A shortage is never negative, or off the paper.
+  claim if result is some(wished) { @outcome.trade.quantity <= wished <= @market.size() }
+
   if @is_slack() { return none }
   match @sketch.policy.kind {
     :ceiling => @market.demand.quantity_at(@sketch.policy.price())
@@ -76,8 +92,14 @@ pub fn Solution.wished_quantity(self) -> Units? {
 }
 
 // A limit puts the price on one curve. A student needs the other's height there too, to find the
-// areas.
+// areas. On an upright piece, it's the top that's marked.
 pub fn Solution.far_price(self) -> Price? {
+  spec kind = @sketch.policy.kind
+  spec traded = @outcome.trade.quantity
+  spec far_curve = if kind == :ceiling { @market.demand } else { @market.supply }
+  claim (result is not none) == (kind.is_limit() and 0 < traded < @free.trade.quantity)
+  claim if result is some(price) { far_curve.is_highest_at(traded, price) }
+
   quantity = @outcome.trade.quantity
   if not (0 < quantity < @free.trade.quantity) { return none }
   match @sketch.policy.kind {
@@ -89,6 +111,14 @@ pub fn Solution.far_price(self) -> Price? {
 
 // The prices that are marked across to the quantity traded, from the lowest to the highest.
 pub fn Solution.marked_prices(self) -> List<Price> {
+  spec sale = @outcome.trade
+  claim every i in 1..result.size { result[i - 1] < result[i] }
+  claim every price: Price {
+    result.has(price)
+      == (sale.quantity > 0
+        and (price == sale.buyers_pay or price == sale.sellers_get or @far_price() == price))
+  }
+
   trade = @outcome.trade
   if trade.quantity == 0 { return [] }
   var prices = Set.of([trade.buyers_pay, trade.sellers_get])
