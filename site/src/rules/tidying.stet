@@ -11,10 +11,18 @@ const directions: List<(Int, Int)> = [(0, 1), (0, -1), (1, 0), (-1, 0)]
 
 // Tries the curves as they are, then with a corner moved by one square, then by two, and so on.
 pub fn nearest_tidy(sketch: Sketch) -> Sketch? {
+  claim if result is some(found) {
+    is_tidy(found.solve())
+      and has_same_setting(found, sketch)
+      and is_same_sort(found.solve(), sketch.solve())
+  }
+
   effect = effect_of(sketch.solve())
   var seen = Set.of([sketch]), queue = Deque<Sketch>()
   queue.push_back(sketch)
   for _ in 0..max_tries {
+    invariant every waiting in queue { has_same_setting(waiting, sketch) }
+
     candidate = try queue.pop_front()
     if with_tidy_amount(candidate, effect) is some(found) { return found }
     if seen.size >= max_tries { continue }
@@ -26,6 +34,22 @@ pub fn nearest_tidy(sketch: Sketch) -> Sketch? {
   none
 }
 
+// Only the curves and the policy's amount may differ.
+spec fn has_same_setting(a: Sketch, b: Sketch) -> Bool {
+  a.policy.kind == b.policy.kind
+    and a.policy.is_auctioned == b.policy.is_auctioned
+    and a.axes == b.axes
+    and a.wording == b.wording
+}
+
+// This checks `effect_of`, and so mustn't call it. A market with no free trade has none to stop.
+spec fn is_same_sort(a: Solution, b: Solution) -> Bool {
+  a.is_slack() == b.is_slack()
+    and (a.outcome == a.free) == (b.outcome == b.free)
+    and (b.free.trade.quantity == 0
+      or (a.outcome.trade.quantity == 0) == (b.outcome.trade.quantity == 0))
+}
+
 // Tidying mustn't turn one sort of question into another.
 type Effect = changes_nothing | changes_trade | stops_trade
 
@@ -35,6 +59,8 @@ fn effect_of(solution: Solution) -> Effect {
 }
 
 fn neighbors(sketch: Sketch) -> List<Sketch> {
+  claim every neighbor in result { has_same_setting(neighbor, sketch) }
+
   var found = List<Sketch>()
   for side in Side.all {
     for index in 0..sketch.curve(side).corners.size {
@@ -48,6 +74,12 @@ fn neighbors(sketch: Sketch) -> List<Sketch> {
 
 // Keeps the policy's amount if that's tidy, and otherwise tries a few steps each way.
 fn with_tidy_amount(sketch: Sketch, effect: Effect) -> Sketch? {
+  claim if result is some(found) {
+    is_tidy(found.solve())
+      and has_same_setting(found, sketch)
+      and effect_of(found.solve()) == effect
+  }
+
   if not is_tidy(sketch.with_policy(:free, 0).solve()) { return none }
   step = tidy.step(sketch.policy.kind, sketch.axes)
   rounded = (sketch.policy.amount + step / 2).round_down(step)

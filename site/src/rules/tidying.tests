@@ -1,8 +1,31 @@
+import ./grid { Axes }
 import ./samples { demand, supply, textbook }
 
 test "the curves stay put if a nearby amount will do" {
   expect nearest_tidy(textbook(:tax, 600)) == textbook(:tax, 600)
   expect nearest_tidy(textbook(:tax, 520)) == textbook(:tax, 450)
+}
+
+// In the next two, there's a tidy amount that's nearer, but it asks another sort of question.
+test "a policy that only just changes trade goes on changing it" {
+  expect nearest_tidy(textbook(:tax, 20)) == textbook(:tax, 150)
+  expect nearest_tidy(textbook(:subsidy, 20)) == textbook(:subsidy, 150)
+  expect nearest_tidy(textbook(:ceiling, 790)) == textbook(:ceiling, 700)
+  expect nearest_tidy(textbook(:floor, 810)) == textbook(:floor, 900)
+}
+
+test "a policy that almost stops trade still leaves some" {
+  expect nearest_tidy(textbook(:tax, 1480)) == textbook(:tax, 1350)
+  expect nearest_tidy(textbook(:ceiling, 310)) == textbook(:ceiling, 400)
+}
+
+test "a policy that stops all trade still stops it" {
+  // No unit is worth $8.80 more than it costs, though the curves start $10 apart.
+  steep = Sketch(demand([(0, 15), (10, 0)]), supply([(0, 5), (10, 15), (20, 15)]), axes: Axes {
+    quantity: :to_20,
+  })
+
+  expect nearest_tidy(steep.with_policy(:tax, 880)) == steep.with_policy(:tax, 1000)
 }
 
 test "curves that cross between units are nudged, and a slack limit stays slack" {
