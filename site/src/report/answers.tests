@@ -1,5 +1,6 @@
-import ../rules/samples { AnySketch, textbook }
+import ../rules/samples { AnySketch, demand, supply, textbook }
 import ../rules/sketch { Sketch }
+import ../rules/tidy
 
 fn after(sketch: Sketch, label: Str) -> Answer? {
   rows(sketch.solve()).first_where(row => row.label == label)?.after
@@ -74,4 +75,28 @@ test "as it's printed, the working is right and the answers add up" (generated: 
       expect answer.working.sum(line => redo(line)) == read_money(answer.value).abs()
     }
   }
+}
+
+fn has_fractions(solution: Solution) -> Bool {
+  answers = rows(solution).flat_map(row => [row.before, row.after])
+  answers.flat_map(it => [it.value] + it.working).any(text => text.contains("/"))
+}
+
+test "a figure that's ready for an exam has no part of a cent in its table" (generated: AnySketch) {
+  for sketch in tidy.suggested_amounts(generated.sketch()) {
+    expect not has_fractions(sketch.solve())
+  }
+}
+
+test "a table that has a part of a cent says how to read it" (generated: AnySketch) {
+  solution = generated.sketch().solve()
+  expect not has_fractions(solution) or story.notes(solution).any(note => note.contains("¹/₃"))
+}
+
+test "whole answers aren't ready for an exam if their working has thirds" {
+  bent = Sketch(demand([(0, 14), (18, 8), (20, 8)]), supply([(0, 2), (10, 2), (15, 9), (20, 16)]))
+  sketch = bent.with_policy(:quota, 30)
+  lost = after(sketch, "Lost value") else panic("every table has that row")
+  expect lost.value == "$295" and lost.working[0].ends_with("= $186.66²/₃")
+  expect not tidy.is_tidy(sketch.solve())
 }

@@ -4,6 +4,7 @@ import ./market { Market, Trade }
 import ./money { is_whole_cents }
 import ./outcome { Share }
 import ./policy { Kind }
+import ./shading { Shape }
 import ./sketch { Sketch }
 import ./solution { Solution }
 
@@ -18,6 +19,13 @@ pub fn is_in_whole_cents(solution: Solution) -> Bool {
   is_whole_cents(free.trade.buyers_pay)
     and solution.marked_prices().all(price => is_whole_cents(price))
     and Share.all.all(share => is_whole_cents(free.of(share)) and is_whole_cents(outcome.of(share)))
+    and Share.all.all(share => (solution.free_shapes(share) + solution.shapes(share)).all(is_round))
+}
+
+// Each shape is a line of the working, and their fractions can add up to a whole answer.
+fn is_round(shape: Shape) -> Bool {
+  heights = [shape.top.left, shape.top.right, shape.bottom.left, shape.bottom.right]
+  heights.all(height => is_whole_cents(height)) and is_whole_cents(shape.double_area() / 2)
 }
 
 // Whether every quantity is right where its lines cross, and wasn't rounded to the nearest unit.
