@@ -1,5 +1,6 @@
 import test_tabs { BrowserTab, TestFile, becomes_true, css, open_tab }
 import extra/data_table/clipboard_text
+import ./png_reader { Bitmap, Color }
 import ./steps { legend, policy_tag }
 
 with test_tabs
@@ -41,6 +42,94 @@ test "the PNG file is three times the figure's size, and is named for its versio
   expect file.body[1..4] == "PNG".bytes
     and file.body.be32(16) == 2340
     and file.body.be32(20) == 1920
+}
+
+fn saved_png(tab: BrowserTab) -> Bitmap { Bitmap(download(tab, "Save the figure as PNG").body) }
+
+// In the opening figure's PNG, a unit is 18 pixels wide and a dollar is 63 high.
+fn pixel_of(units: Int, cents: Int) -> (Int, Int) { (300 + 18 * units, 1530 - 63 * cents / 100) }
+
+// A pixel in each of the tax's four areas, well clear of any line or letter but the gridlines.
+const in_buyers = pixel_of(3, 1350)
+const in_sellers = pixel_of(3, 450)
+const in_government = pixel_of(3, 1050)
+const in_lost = pixel_of(32, 1050)
+const in_nothing = pixel_of(62, 1850)
+
+// Browsers round a blend of two colors in their own ways.
+fn has_color(picture: Bitmap, pixel: (Int, Int), rgb: Int, percent: Int = 100) -> Bool {
+  Color { red, green, blue } = picture.at(pixel.0, pixel.1)
+  [(red, rgb >> 16), (green, (rgb >> 8) & 255), (blue, rgb & 255)].all(
+    ((found, full)) => (found - (255 - (255 - full) * percent / 100)).abs() <= 2
+  )
+}
+
+// The dark pixels in a square that's as large as a tile of hatching. Gridlines aren't dark.
+fn ink_around(picture: Bitmap, pixel: (Int, Int)) -> List<(Int, Int)> {
+  var found = List<(Int, Int)>()
+  for x in pixel.0 - 12..pixel.0 + 12 {
+    for y in pixel.1 - 12..pixel.1 + 12 {
+      if picture.at(x, y).red < 110 { found.push((x, y)) }
+    }
+  }
+
+  found
+}
+
+type Texture = plain | rising | falling | dots | solid
+
+fn texture_at(picture: Bitmap, pixel: (Int, Int)) -> Texture {
+  ink = ink_around(picture, pixel)
+  if ink.is_empty() { return :plain }
+  rises = ink.count(((x, y)) => picture.at(x + 8, y - 8).red < 110) > ink.size / 2
+  falls = ink.count(((x, y)) => picture.at(x + 8, y + 8).red < 110) > ink.size / 2
+  match (rises, falls) {
+    (true, true) => :solid
+    (true, false) => :rising
+    (false, true) => :falling
+    (false, false) => :dots
+  }
+}
+
+test "a key's PNG has each area in its own color, under the curves and the words" {
+  set_time_limit(120s)
+  picture = saved_png(open_tab("/"))
+  expect has_color(picture, in_buyers, 0x3b82f6, percent: 38)
+  expect has_color(picture, in_sellers, 0xf59e0b, percent: 38)
+  expect has_color(picture, in_government, 0x10a56f, percent: 38)
+  expect has_color(picture, in_lost, 0xdc143c, percent: 38)
+  expect has_color(picture, in_nothing, 0xffffff)
+
+  // These are on demand, on supply and on the wedge.
+  expect has_color(picture, pixel_of(70, 400), 0x1d56c4)
+  expect has_color(picture, pixel_of(60, 900), 0xb85c00)
+  expect has_color(picture, pixel_of(30, 700), 0x5b34b8)
+
+  // These cross several letters of the title and of the legend's first amount, in any font.
+  for (x, y) in [(1100, 80), (290, 1835)] {
+    expect [0, 24, 48, 72].any(along => not ink_around(picture, (x + along, y)).is_empty())
+  }
+}
+
+test "a question's PNG has the curves, and no shading" {
+  set_time_limit(120s)
+  tab = open_tab("/")
+  tab.click("Question")
+  picture = saved_png(tab)
+  expect has_color(picture, pixel_of(70, 400), 0x1d56c4)
+  for pixel in [in_buyers, in_sellers, in_government, in_lost] {
+    expect has_color(picture, pixel, 0xffffff)
+  }
+}
+
+test "a PNG in black and white tells its areas apart by their hatching" {
+  set_time_limit(120s)
+  tab = open_tab("/")
+  tab.click("Black and white")
+  picture = saved_png(tab)
+  expect [in_buyers, in_sellers, in_government, in_nothing].map(it => texture_at(picture, it))
+    == [:rising, :falling, :dots, :plain]
+  expect has_color(picture, in_lost, 0x000000, percent: 38)
 }
 
 test "the handout has its answers on the second sheet only" {
