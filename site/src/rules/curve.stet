@@ -41,6 +41,11 @@ pub Curve is Json
 pub fn Curve.through(side: Side, corners: [Corner]) -> Curve? {
   claim if result is some(curve) { curve.side == side and curve.corners == corners }
 
+  // It refuses nothing that's a curve.
+  claim every curve: Curve {
+    if curve.side == side and curve.corners == corners { result is not none }
+  }
+
   if not (2 <= corners.size <= max_corners) { return none }
   if not side.can_start_at(corners[0]) or not side.can_end_at(corners[corners.size - 1]) {
     return none
@@ -51,6 +56,16 @@ pub fn Curve.through(side: Side, corners: [Corner]) -> Curve? {
   }
 
   Curve { side, corners }
+}
+
+// This says what `allows` means, since both the code and a Curve's claims rely on that.
+pub proof fn never_turns_back(curve: Curve) {
+  claim every i in 1..curve.corners.size {
+    (from, to) = (curve.corners[i - 1], curve.corners[i])
+    to.column >= from.column
+      and not (curve.side == :demand and to.row > from.row)
+      and not (curve.side == :supply and to.row < from.row)
+  }
 }
 
 // The corners, continued along the paper's edges so that every unit has a price.

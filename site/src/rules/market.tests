@@ -1,6 +1,6 @@
 import ./grid { Gridline }
 import ./money { from_cents }
-import ./samples { demand, supply, textbook_market, trade }
+import ./samples { AnySketch, demand, supply, textbook_market, trade }
 
 test "straight curves give the textbook's answers" {
   expect textbook_market().free_trade() == trade(50, 800, 800)
@@ -64,4 +64,46 @@ test "any two straight lines trade where algebra says that they cross" (
   cents = F64(found.buyers_pay) / F64(ticks_per_cent)
   expect (F64(found.quantity) - share * F64(market.size())).abs() <= 0.5001
   expect (cents - (F64(demand_start) * square - share * fall)).abs() <= 0.5001
+}
+
+// How far across the paper a curve is at a height, both in squares. This and `crossing_row` work
+// from the corners alone, and know nothing of units.
+fn column_at(curve: Curve, row: F64) -> F64 {
+  for i, to in curve.corners {
+    if (F64(to.row) < row) != (curve.side == :demand) { continue }
+    if i == 0 { return F64(to.column) }
+    from = curve.corners[i - 1]
+    share = (row - F64(from.row)) / F64(to.row - from.row)
+    return F64(from.column) + share * F64(to.column - from.column)
+  }
+
+  F64(curve.last_corner().column)
+}
+
+// The middle of the heights at which buyers want just what sellers offer.
+fn crossing_row(buyers: Curve, sellers: Curve, wedge: F64) -> F64 {
+  ends = [1e-9, -1e-9].map(least_shortage => {
+    var low = max(0.0, wedge), high = min(20.0, 20.0 + wedge)
+    for _ in 0..40 {
+      row = (low + high) / 2.0
+      shortage = column_at(buyers, row) - column_at(sellers, row - wedge)
+      if shortage > least_shortage { low = row } else { high = row }
+    }
+
+    low
+  })
+
+  (ends[0] + ends[1]) / 2.0
+}
+
+test "any two curves trade at the price where they cross, to the nearest cent" (
+  generated: AnySketch,
+) {
+  sketch = AnySketch { ..generated, kind: :tax }.sketch()
+  (market, square) = (sketch.market(), F64(sketch.axes.price.per_square))
+  for wedge in [0, Int(sketch.policy.amount), -sketch.policy.amount] {
+    found = if wedge == 0 { market.free_trade() } else { market.clear(wedge * ticks_per_cent) }
+    crossing = crossing_row(sketch.demand, sketch.supply, F64(wedge) / square) * square
+    expect (F64(found.buyers_pay) / F64(ticks_per_cent) - crossing).abs() <= 0.501
+  }
 }

@@ -1,7 +1,7 @@
 // What a government can do to a market, and the trade that follows.
 import ./grid { Axes, squares }
 import ./market { Market, Trade }
-import ./money { Price, from_cents, max_cents }
+import ./money { Price, from_cents, max_cents, ticks_per_cent }
 
 pub table Kind | label: Str | noun: Str {
   free         | "Free"     | "free market"
@@ -50,6 +50,17 @@ pub fn Policy.trade_in(self, market: Market) -> Trade {
   require @fits(market)
   claim @permits(result) and market.is_voluntary(result)
   claim if @kind == :free { result == market.free_trade() }
+
+  // No sale breaks a limit. This doesn't call `permits`, since the code does.
+  claim if @kind == :ceiling and result.quantity > 0 {
+    result.buyers_pay <= @amount * ticks_per_cent
+  }
+
+  claim if @kind == :floor and result.quantity > 0 {
+    result.sellers_get >= @amount * ticks_per_cent
+  }
+
+  claim if @kind == :quota { result.quantity <= @amount }
 
   // A limit is called slack exactly when it changes nothing.
   claim if @kind.is_limit() { @is_slack(market) == (result == market.free_trade()) }
