@@ -33,6 +33,35 @@ test "the SVG file has the screen's shapes and words, with the title escaped" {
   }
 }
 
+const drawing_attributes: List<Text> = [
+  "d", "fill", "fill-opacity", "stroke", "stroke-width", "stroke-dasharray", "x", "y",
+  "text-anchor", "font-size", "font-weight",
+]
+
+fn attribute_in(tag: Str, name: Str) -> Text? { (try tag.cut_text(" {name}=\"").1).cut('"').0 }
+
+test "the SVG file draws each mark just as the screen does, in every version" {
+  set_time_limit(120s)
+  tab = open_tab("/")
+  tab.click(each("Subsidy", "Question", "Black and white"))
+  file = download(tab, "Save the figure as SVG").text()
+  (patterns, some(picture)) = file.cut_text("</defs>") else panic("the patterns come first")
+  tags = picture.split('<').list().filter(it => it.starts_with("path") or it.starts_with("text"))
+  expect tags.size == tab.count(css(".picture > *"))
+  for i, tag in tags {
+    on_screen = css(".picture > :nth-child({i + 1})")
+    for name in drawing_attributes {
+      expect attribute_in(tag, name) == tab.attribute(on_screen, name)
+    }
+
+    if tag.cut_text("url(#").1 is some(rest) {
+      id = rest.cut(')').0
+      pattern = patterns.cut_text("<pattern id=\"{id}\"").1 else ""
+      expect attribute_in(pattern, "d") == (tab.attribute(css("#{id} path"), "d") else "no path")
+    }
+  }
+}
+
 test "the PNG file is three times the figure's size, and is named for its version" {
   set_time_limit(120s)
   tab = open_tab("/")
@@ -146,6 +175,14 @@ test "the handout has its answers on the second sheet only" {
   ] {
     expect key.contains(answer) and not question.contains(answer)
   }
+}
+
+test "a handout in black and white is hatched, on its key only" {
+  tab = open_tab("/")
+  tab.click("Black and white")
+  sheets = download(tab, "Save the question and its key").text()
+  [_, question, key] = sheets.split_text("<section>").list() else panic("there are two sheets")
+  expect key.contains("url(#rising)") and not question.contains("url(#")
 }
 
 test "the table is copied as a spreadsheet's cells" {
