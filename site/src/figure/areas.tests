@@ -1,5 +1,6 @@
 import ../rules/samples { AnySketch, demand, supply, textbook }
 import ../rules/sketch { Sketch }
+import ./path_reader { read_point }
 
 // Measures a path of polygons by the shoelace formula, knowing nothing of how it was made. Lengths
 // are in hundredths, as they're written, so that the measuring adds no error of its own.
@@ -18,11 +19,6 @@ fn double_area(path: Str) -> Int {
 
 fn hundredths(length: F64) -> Int { (100.0 * length).round().to_int() else panic("it's finite") }
 
-fn read_point(text: Str) -> Point {
-  numbers = text.split(',').list().map(it => it.to_float() else panic("a point is two numbers"))
-  Point { x: numbers[0], y: numbers[1] }
-}
-
 fn path_of(solution: Solution, share: Share) -> Text {
   for mark in shaded(solution, :color) {
     if mark is :outline(outline) and outline.name == area_name(share) { return outline.path }
@@ -34,6 +30,13 @@ fn path_of(solution: Solution, share: Share) -> Text {
 test "a tax's revenue is drawn between $6 and $12, as far as 30 units" {
   expect path_of(textbook(:tax, 600).solve(), :government)
     == "M100.00,258.00 280.00,258.00 280.00,384.00 100.00,384.00Z"
+}
+
+test "a tax's three triangles are drawn the right way round" {
+  taxed = textbook(:tax, 600).solve()
+  expect path_of(taxed, :buyers) == "M100.00,132.00 280.00,258.00 280.00,258.00 100.00,258.00Z"
+  expect path_of(taxed, :sellers) == "M100.00,384.00 280.00,384.00 280.00,384.00 100.00,447.00Z"
+  expect path_of(taxed, :lost) == "M280.00,258.00 400.00,342.00 400.00,342.00 280.00,384.00Z"
 }
 
 fn expect_areas_to_measure_up(solution: Solution) {
