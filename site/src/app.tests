@@ -1,4 +1,5 @@
 import test_tabs { css, open_tab }
+import ./rules/grid { Axes }
 import ./rules/link
 import ./rules/samples { demand, supply }
 import ./rules/sketch { Sketch }
@@ -98,6 +99,29 @@ test "an awkward figure says so, and is tidied in one step" {
   expect tab.is_visible("Ready for an exam") and policy_tag(tab) == "Tax $4.50"
   tab.click("Undo")
   expect policy_tag(tab) == "Tax $5"
+}
+
+test "Tidy up says when it finds nothing, and leaves the figure alone" {
+  set_time_limit(120s)
+  jagged = Sketch(
+    demand([(0, 20), (3, 19), (6, 17), (9, 16), (12, 12), (15, 8), (18, 3), (20, 0)]),
+    supply([(0, 0), (1, 1), (4, 2), (7, 3), (10, 4), (13, 6), (19, 11), (20, 19)]),
+    axes: Axes { quantity: :to_20, price: :to_10 },
+  )
+
+  tab = open_tab("/#{link.write(jagged.with_policy(:quota, 1))}")
+  before = legend(tab)
+  tab.click("Tidy up")
+  expect tab.screen().contains("No tidy figure was found") and legend(tab) == before
+}
+
+test "amounts past the range of JavaScript's own numbers are exact on the page" {
+  axes = Axes { quantity: :to_200, price: :to_2000 }
+  widest = Sketch(demand([(0, 20), (19, 19), (20, 19)]), supply([(0, 0), (20, 0)]), axes: axes)
+  tab = open_tab("/#{link.write(widest.with_policy(:quota, 1))}")
+
+  // Demand falls by $10/19 a unit, and the whole area under it is $389,500.
+  expect legend(tab) == "$0.26⁶/₁₉ $1,999.47⁷/₁₉ $0 $387,500.26⁶/₁₉"
 }
 
 test "an example replaces the sketch, and Undo brings that back" {

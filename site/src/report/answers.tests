@@ -28,6 +28,18 @@ test "only a price limit that binds has a row for its excess" {
   expect headings(textbook(:ceiling, 900).solve())[2] == "With a price ceiling of $9 (not binding)"
 }
 
+test "the quantity's working names what set it" {
+  (sketch, reason) = each(
+    (textbook(:subsidy, 300), "Units that are worth at least their cost − $3"),
+    (textbook(:ceiling, 600), "All that sellers offer at $6"),
+    (textbook(:floor, 1000), "All that buyers want at $10"),
+    (textbook(:quota, 30), "All that the quota allows"),
+    (textbook(:quota, 50), "The free market already keeps to the limit"),
+  )
+
+  expect after(sketch, "Quantity traded")?.working.join("") == reason
+}
+
 test "there's no price when nothing is sold" {
   expect after(textbook(:quota, 0), "Price buyers pay") == Answer { value: "No sales" }
 }

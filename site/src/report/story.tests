@@ -19,6 +19,11 @@ test "each policy's story gives its effect on trade and on prices" {
   expect told(textbook(:quota, 30).with_auction(true)).ends_with("$4 more, and a license costs $6.")
 }
 
+test "a tax on a fixed supply moves only the sellers' price" {
+  expect told(textbook(:tax, 300).with_curve(supply([(10, 0), (10, 20)])))
+    == "The tax of $3 a unit leaves trade at 50 units. Buyers bear $0 of it, and sellers bear $3."
+}
+
 test "a policy that does nothing, or stops everything, says so" {
   expect told(textbook(:quota, 60))
     == "The quota of 60 units is not binding, so it changes nothing. "
@@ -42,4 +47,12 @@ test "a note appears only where the answers rest on it" {
   expect is_noted(textbook(:tax, 500), "nearest whole number")
   expect is_noted(textbook(:free, 0).with_curve(supply([(10, 0), (10, 20)])), "edge of the paper")
   expect is_noted(textbook(:quota, 20).with_curve(supply([(0, 3), (18, 9), (20, 9)])), "$0.33¹/₃")
+}
+
+test "the paper's edge is noted once trade or an excess goes past the end of a curve" {
+  // Demand ends at 90 units, and supply leaves the paper at $13.
+  expect not is_noted(each(textbook(:subsidy, 1200), textbook(:floor, 1200)), "edge of the paper")
+  expect is_noted(each(textbook(:subsidy, 1250), textbook(:floor, 1400)), "edge of the paper")
+  wide = textbook(:floor, 1400).with_curve(demand([(0, 16), (20, 0)]))
+  expect is_noted(wide, "edge of the paper")
 }

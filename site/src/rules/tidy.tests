@@ -15,6 +15,16 @@ test "a ceiling isn't tidy if its shortage had to be rounded" {
   expect not lands_on_whole_units(textbook(:ceiling, 650).solve())
 }
 
+test "nor is a limit tidy if the trade was rounded, with it or without it" {
+  // Sellers offer 25 units at $5, and 33⅓ at $6.
+  steeper = textbook(:ceiling, 500).with_curve(supply([(0, 2), (20, 14)]))
+  expect lands_on_whole_units(steeper.solve())
+  expect not lands_on_whole_units(steeper.with_amount(600).solve())
+  expect not lands_on_whole_units(
+    textbook(:quota, 30).with_curve(demand([(0, 18), (19, 0)])).solve()
+  )
+}
+
 test "a whole quantity with a third of a cent isn't tidy" {
   sketch =
     Sketch(demand([(0, 8), (18, 2), (20, 2)]), supply([(0, 5), (20, 5)])).with_policy(:quota, 20)

@@ -92,6 +92,9 @@ test "the keyboard adds, moves and removes a corner" {
   tab.press("up")
   tab.press("left")
   expect tab.is_focused("Supply corner at 80 units, $15")
+  tab.press("down")
+  tab.press("right")
+  expect tab.is_focused("Supply corner at 85 units, $14")
   tab.press("delete")
   expect tab.count(css(".corner")) == 6
 }
