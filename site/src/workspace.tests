@@ -31,6 +31,22 @@ test "the page works if what was saved is damaged, or nothing can be saved" {
   expect policy_tag(tab) == "Quota 30 units"
 }
 
+test "a saved sketch that was edited opens only if it keeps the rules" {
+  (old_text, new_text, opened) = each(
+    (`"amount":30`, `"amount":100`, "Quota 100 units: not binding"),
+    (`"amount":30`, `"amount":101`, "Tax $6"),
+    (`"row":15}`, `"row":20}`, "Tax $6"),
+  )
+
+  tab = open_tab("/")
+  tab.click("Quota")
+  kept = tab.stored(:local, "sketch") else ""
+  expect kept.contains(old_text)
+  tab.store(:local, "sketch", kept.replace(old_text, new_text))
+  tab.reload()
+  expect policy_tag(tab) == opened
+}
+
 test "a link opens once, and can be undone" {
   tab = open_tab("/#{link.write(textbook(:subsidy, 300))}")
   expect legend(tab) == "$360 $180 −$180 $15"
