@@ -62,6 +62,22 @@ pub fn Policy.trade_in(self, market: Market) -> Trade {
 
   claim if @kind == :quota { result.quantity <= @amount }
 
+  // A limit changes nothing exactly when the free market keeps to it. Nor does this call `permits`.
+  spec free = market.free_trade()
+  claim if @kind == :ceiling {
+    (result == free) == (free.quantity == 0 or free.buyers_pay <= @amount * ticks_per_cent)
+  }
+
+  claim if @kind == :floor {
+    (result == free) == (free.quantity == 0 or free.sellers_get >= @amount * ticks_per_cent)
+  }
+
+  claim if @kind == :quota { (result == free) == (free.quantity <= @amount) }
+
+  // A ceiling never raises the price, and a floor never lowers it.
+  claim if @kind == :ceiling { result.buyers_pay <= free.buyers_pay }
+  claim if @kind == :floor { result.sellers_get >= free.sellers_get }
+
   // A limit is called slack exactly when it changes nothing.
   claim if @kind.is_limit() { @is_slack(market) == (result == market.free_trade()) }
   claim if @kind.is_limit() { result.quantity <= market.free_trade().quantity }
