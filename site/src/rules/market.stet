@@ -105,6 +105,8 @@ fn Market.units_worth_trading(self, wedge: Money) -> Units {
 // quantity, or within the unit on one side of it. Where both are upright, it's their overlap's
 // middle.
 fn Market.crossing_price(self, wedge: Money) -> Money {
+  require -@top() <= wedge <= @top()
+
   next = @units_worth_trading(wedge)
   last = next - 1
   if @demand.at(last).end < @supply.at(last).end + wedge { return @crossing_within(last, wedge) }
@@ -119,11 +121,13 @@ fn Market.crossing_price(self, wedge: Money) -> Money {
 
 // Partway through a unit, the crossing is rounded to the nearest cent.
 fn Market.crossing_within(self, unit: Int, wedge: Money) -> Money {
+  proved require @demand.at(unit).start > @supply.at(unit).start + wedge
+  proved require @demand.at(unit).end < @supply.at(unit).end + wedge
+
   (demand, supply) = (@demand.at(unit), @supply.at(unit))
   fall = demand.start - demand.end
   narrowing = fall + (supply.end - supply.start)
   gap = demand.start - supply.start - wedge
-  if narrowing == 0 or not (0 <= gap <= narrowing) { return demand.start }
   height = demand.start - Int(i128(fall) * i128(gap) / i128(narrowing))
   (height + ticks_per_cent / 2).round_down(ticks_per_cent)
 }
