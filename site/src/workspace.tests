@@ -59,3 +59,12 @@ test "a link that was cut short changes nothing, and says why" {
   tab = open_tab("/#{link.write(textbook(:subsidy, 300)).first_bytes(99)}")
   expect legend(tab) == opening_legend and tab.has_text(css(".toast"), "damaged")
 }
+
+test "a sketch outlasts a look at a link in another tab" {
+  tab = open_tab("/")
+  tab.click("Quota")
+  open_tab("/#{link.write(textbook(:subsidy, 300))}").close()
+  tab.click("Examples")
+  tab.click("The market for coffee (quota of 30 units)")
+  expect policy_tag(tab) == "Quota 30 units"
+}
