@@ -1,4 +1,4 @@
-import test_tabs { css, open_tab }
+import test_tabs { BrowserTab, css, open_tab }
 import ./rules/samples { textbook }
 import ./views/steps { legend, opening_legend, policy_tag }
 
@@ -67,4 +67,46 @@ test "a sketch outlasts a look at a link in another tab" {
   tab.click("Examples")
   tab.click("The market for coffee (quota of 30 units)")
   expect policy_tag(tab) == "Quota 30 units"
+}
+
+type Step = draw | open_example | follow_link | look_at_link_elsewhere | reopen_first | reload
+
+fn reopen(tab: BrowserTab, title: Str) {
+  tab.click("Examples")
+  tab.click(css("[role=menuitem]", showing: title))
+}
+
+test "whatever is opened over her sketches, each can be had back as it was left" (
+  steps: [Step; 6],
+) {
+  set_time_limit(5m)
+  (tab, address) = (open_tab("/"), "/#{link.write(textbook(:subsidy, 300))}")
+
+  // What was saved for each title. A sketch that's drawn on becomes the new one.
+  var hers = Map<Text, Text?>()
+  for i, step in steps {
+    match step {
+      :draw => {
+        _ = hers.swap_remove(tab.texts(css(".title")).join(""))
+        tab.click("Labels and scales")
+        tab.type("Title", "Figure {i}")
+        tab.press("escape")
+        hers["Figure {i}"] = tab.stored(:local, "sketch")
+      }
+      :open_example => reopen(tab, "Rent control")
+      :follow_link => tab.visit(address)
+      :look_at_link_elsewhere => open_tab(address).close()
+      :reopen_first => if hers.size > 1 {
+        reopen(tab, hers.keys().min() else panic("there are two"))
+      }
+      :reload => tab.reload()
+    }
+  }
+
+  reopen(tab, "A minimum wage")
+  tab.reload()
+  for title, kept in hers {
+    reopen(tab, title)
+    expect tab.stored(:local, "sketch") == kept
+  }
 }
