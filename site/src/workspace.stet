@@ -9,6 +9,13 @@ import ./rules/sketch { Sketch, Wording }
 
 live saved = storage.slot("sketch", examples.coffee(), on.outside_change: forget_history())
 
+// The sketches that links and examples have replaced, newest first. Undo lasts only as long as its
+// tab, and so can't be counted on to bring one back.
+live saved_earlier = storage.slot("earlier", List<Sketch>())
+pub live earlier = @saved_earlier.value
+
+const max_earlier = 20
+
 // A gesture that's under way shows a draft, which becomes one step of the history when it ends.
 var draft: Sketch? = none
 var history = undo.History<Sketch>.new()
@@ -34,6 +41,20 @@ pub fn change(next: Sketch) {
 
   @draft = none
   @is_rewording = false
+}
+
+// Puts a whole sketch in place of the one that's open.
+pub fn open(next: Sketch) {
+  replaced = copy @current
+  if replaced != next and not examples.all().has(replaced) {
+    @saved_earlier.change(sketches => {
+      sketches.retain(it => it != replaced)
+      sketches.insert(0, replaced)
+      sketches.truncate(max_earlier)
+    })
+  }
+
+  change(next)
 }
 
 // A run of changes to the wording, such as each key of a title, is one step.
@@ -72,7 +93,7 @@ task open_link {
       toasts.show("This is the link's figure. Undo brings back the one before.")
     }
 
-    change(linked)
+    open(linked)
   } else {
     toasts.show("That link is damaged, so its figure couldn't be opened.", kind: :warning)
   }

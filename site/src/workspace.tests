@@ -76,10 +76,14 @@ fn reopen(tab: BrowserTab, title: Str) {
   tab.click(css("[role=menuitem]", showing: title))
 }
 
-test "whatever is opened over her sketches, each can be had back as it was left" (
-  steps: [Step; 6],
-) {
+test "whatever is opened over her sketches, each can be had back as it was left" {
   set_time_limit(5m)
+  steps: List<Step> = [
+    :draw,
+    Step.all[each(0..Step.all.size)],
+    :draw,
+    Step.all[each(0..Step.all.size)],
+  ]
   (tab, address) = (open_tab("/"), "/#{link.write(textbook(:subsidy, 300))}")
 
   // What was saved for each title. A sketch that's drawn on becomes the new one.
@@ -109,4 +113,18 @@ test "whatever is opened over her sketches, each can be had back as it was left"
     reopen(tab, title)
     expect tab.stored(:local, "sketch") == kept
   }
+}
+
+test "the 20 newest earlier sketches are listed, once each, and no untouched example is" {
+  set_time_limit(120s)
+  tab = open_tab("/")
+  for units in List.filled_by(22, i => i + 2) + [5] {
+    tab.visit("/#{link.write(textbook(:quota, units))}")
+  }
+
+  reopen(tab, "Rent control")
+  reopen(tab, "A minimum wage")
+  tab.click("Examples")
+  newest = [5] + List.filled_by(18, i => 23 - i) + [4]
+  expect tab.texts(css(".earlier button")) == newest.map(it => "Untitled (quota of {it} units)")
 }

@@ -10,3 +10,6 @@ header {
 h1 { display: flex; align-items: center; gap: 0.6rem; margin: 0; font-size: 1.35rem }
 h1 img { width: 1.6rem }
 .row { --gap: 0.35rem; margin-inline-start: auto }
+
+.earlier { display: grid; margin-top: 0.25rem; border-top: 1px solid var(--border) }
+.earlier small { padding: 0.4rem 0.5rem 0.2rem }

@@ -3,6 +3,7 @@ import icons { Icon }
 import widgets/menus
 import ../figure/figure { Look }
 import ../rules/examples
+import ../rules/sketch { Sketch }
 import ../workspace
 import ./export_menu { ExportMenu }
 
@@ -41,7 +42,22 @@ view ExamplesMenu() {
   <menus.Menu>
     view label() { <Icon name={icons.book_open}/>"Examples" }
     for i, example in examples.all() key i {
-      <menus.MenuItem on.click={workspace.change(example)}>{example.wording.title}</menus.MenuItem>
+      <menus.MenuItem on.click={workspace.open(example)}>{example.wording.title}</menus.MenuItem>
+    }
+    if not workspace.earlier.is_empty() {
+      <div class="earlier" role="group" aria-label="Your earlier sketches">
+        <small class="muted" aria-hidden="true">"Your earlier sketches"</small>
+        for i, sketch in workspace.earlier key i {
+          <menus.MenuItem on.click={workspace.open(sketch)}>{describe(sketch)}</menus.MenuItem>
+        }
+      </div>
     }
   </menus.Menu>
+}
+
+// Sketches that began as the same example often still have its title.
+fn describe(sketch: Sketch) -> Text {
+  (title, kind) = (sketch.wording.title, sketch.policy.kind)
+  amount = if kind == :free { "" } else { " of {sketch.amount_text()}" }
+  "{if title.is_blank() { "Untitled" } else { title }} ({kind.noun}{amount})"
 }
