@@ -24,6 +24,14 @@ test "a tax on a fixed supply moves only the sellers' price" {
     == "The tax of $3 a unit leaves trade at 50 units. Buyers bear $0 of it, and sellers bear $3."
 }
 
+test "a subsidy that starts a market has no earlier price to be split from" {
+  // Buyers pay all that a unit is worth to them, and so get none of the subsidy.
+  apart = Sketch(demand([(0, 6), (20, 6)]), supply([(0, 10), (20, 20)]))
+  expect told(apart.with_policy(:subsidy, 800))
+    == "The subsidy of $8 a unit raises trade from 0 to 40 units. "
+      + "Buyers pay $6, and sellers keep $14."
+}
+
 test "a policy that does nothing, or stops everything, says so" {
   expect told(textbook(:quota, 60))
     == "The quota of 60 units is not binding, so it changes nothing. "
