@@ -1,5 +1,7 @@
-import ../rules/samples { demand, supply, textbook }
+import ../rules/policy { Kind }
+import ../rules/samples { AnySketch, demand, supply, textbook }
 import ../rules/sketch { Sketch }
+import ./answers
 
 fn told(sketch: Sketch) -> Text { tell(sketch.solve()) }
 
@@ -41,6 +43,25 @@ test "a policy that does nothing, or stops everything, says so" {
     .ends_with("stops all trade, and the free market's $375 is lost.")
   empty = Sketch(demand([(0, 3), (20, 3)]), supply([(0, 4), (20, 4)]))
   expect told(empty.with_policy(:tax, 100)).ends_with("The market still trades nothing.")
+}
+
+// Each sum of money in a text, without its sign or any punctuation after it.
+fn sums_in(text: Str) -> List<Text> {
+  words = "{text} ".replace(". ", " ").replace(", ", " ")
+  words.words().list().filter_map(word => word.cut('$').1.map(sum => "{sum}"))
+}
+
+test "a story names no sum of money that its table doesn't give" (generated: AnySketch) {
+  for kind in Kind.all {
+    solution = AnySketch { ..generated, kind }.sketch().solve()
+    cells = answers.rows(solution).flat_map(row => [row.before.value, row.after.value, row.change])
+
+    // A license costs the gap between the table's two prices.
+    trade = solution.outcome.trade
+    gap = solution.write(trade.buyers_pay - trade.sellers_get)
+    given = sums_in((answers.headings(solution) + cells + [gap]).join(" "))
+    for sum in sums_in(tell(solution)) { expect given.has(sum) }
+  }
 }
 
 fn is_noted(sketch: Sketch, words: Str) -> Bool {
