@@ -45,12 +45,14 @@ fn effect_on_trade(before: Int, after: Int) -> Text {
 
 fn effect_on_prices(solution: Solution) -> Text {
   (policy, trade) = (solution.sketch.policy, solution.outcome.trade)
+  (paid, kept) = (solution.write(trade.buyers_pay), solution.write(trade.sellers_get))
   for_buyers = solution.write((trade.buyers_pay - solution.free.trade.buyers_pay).abs())
   for_sellers = solution.write((trade.sellers_get - solution.free.trade.sellers_get).abs())
   excess = units((solution.wished_quantity() else trade.quantity) - trade.quantity)
   license = solution.write(trade.buyers_pay - trade.sellers_get)
   match policy.kind {
     :free | :tax => "Buyers bear {for_buyers} of it, and sellers bear {for_sellers}."
+    :subsidy if solution.free.trade.quantity == 0 => "Buyers pay {paid}, and sellers keep {kept}."
     :subsidy => "Buyers get {for_buyers} of it, and sellers get {for_sellers}."
     :ceiling => "At that price there's a shortage of {excess}."
     :floor => "At that price sellers can't find buyers for {excess}."
