@@ -36,6 +36,13 @@ test "curves that cross between units are nudged, and a slack limit stays slack"
   expect neighbors(awkward).has(found.with_amount(awkward.policy.amount))
 }
 
+test "a flat supply stays flat, so buyers still bear all of a tax" {
+  flat = Sketch(demand([(0, 17), (15, 0)]), supply([(0, 5), (20, 5)])).with_policy(:tax, 400)
+  found = (nearest_tidy(flat) else panic("a tidy figure is two squares away")).solve()
+  expect found.outcome.trade.sellers_get == found.free.trade.sellers_get
+  expect found.free.sellers == 0
+}
+
 test "the search gives up on curves that are far from meeting" {
   set_time_limit(120s)
   low = demand([(0, 2), (5, 2), (10, 1), (15, 1), (20, 0)])
