@@ -79,6 +79,15 @@ pub fn Curve.last_corner(self) -> Corner { @corners[@corners.size - 1] }
 
 pub fn Curve.is_end(self, index: Int) -> Bool { index == 0 or index == @corners.size - 1 }
 
+// Piece by piece, both curves are flat, both are upright, or both slope.
+pub spec fn Curve.is_shaped_like(self, other: Curve) -> Bool {
+  (ours, theirs) = (@corners, other.corners)
+  ours.size == theirs.size and every i in 1..ours.size {
+    (ours[i - 1].row == ours[i].row) == (theirs[i - 1].row == theirs[i].row)
+      and (ours[i - 1].column == ours[i].column) == (theirs[i - 1].column == theirs[i].column)
+  }
+}
+
 // Takes a corner as near to the target as its neighbors allow. An end slides round the paper's
 // edge. Returns none if it would land on a neighbor.
 pub fn Curve.moved(self, index: Size, target: Corner) -> Curve? {

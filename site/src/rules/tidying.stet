@@ -34,12 +34,14 @@ pub fn nearest_tidy(sketch: Sketch) -> Sketch? {
   none
 }
 
-// Only the curves and the policy's amount may differ.
+// Only the corners' places and the policy's amount may differ.
 spec fn has_same_setting(a: Sketch, b: Sketch) -> Bool {
   a.policy.kind == b.policy.kind
     and a.policy.is_auctioned == b.policy.is_auctioned
     and a.axes == b.axes
     and a.wording == b.wording
+    and a.demand.is_shaped_like(b.demand)
+    and a.supply.is_shaped_like(b.supply)
 }
 
 // This checks `effect_of`, and so mustn't call it. A market with no free trade has none to stop.
