@@ -113,6 +113,22 @@ pub fn Curve.nudged(self, index: Size, right: Int, up: Int) -> Curve? {
   @moved(index, Corner { column: try Gridline.of(column + right), row: try Gridline.of(row + up) })
 }
 
+// Moves a corner by some squares, and takes a flat or upright piece along with it.
+// Returns none if a sloping piece would become flat or upright.
+pub fn Curve.nudged_in_shape(self, from: Corner, right: Int, up: Int) -> Curve? {
+  claim if result is some(curve) { curve.side == @side and curve.is_shaped_like(self) }
+
+  to = Corner { column: try Gridline.of(from.column + right), row: try Gridline.of(from.row + up) }
+  if right != 0 and @corners.any(it => it.column == to.column) { return none }
+  if up != 0 and @corners.any(it => it.row == to.row) { return none }
+  corners = @corners.map(it => Corner {
+    column: if it.column == from.column { to.column } else { it.column },
+    row: if it.row == from.row { to.row } else { it.row },
+  })
+
+  Curve.through(@side, corners)
+}
+
 // Adds a corner near the target, which will have this index. Returns none if there's no room.
 pub fn Curve.bent(self, index: Size, target: Corner) -> Curve? {
   if not (0 < index < @corners.size) { return none }

@@ -65,9 +65,11 @@ fn neighbors(sketch: Sketch) -> List<Sketch> {
 
   var found = List<Sketch>()
   for side in Side.all {
-    for index in 0..sketch.curve(side).corners.size {
-      moved = directions.filter_map(((right, up)) => sketch.curve(side).nudged(index, right, up))
-      found.append(moved.map(curve => sketch.with_curve(curve)))
+    curve = sketch.curve(side)
+    for corner in curve.corners {
+      for (right, up) in directions {
+        found.push(sketch.with_curve(curve.nudged_in_shape(corner, right, up) else continue))
+      }
     }
   }
 

@@ -43,6 +43,18 @@ test "a flat supply stays flat, so buyers still bear all of a tax" {
   expect found.free.sellers == 0
 }
 
+test "a flat or an upright curve can still be moved, as a whole" {
+  crossed = Sketch(demand([(0, 9), (20, 9)]), supply([(7, 0), (7, 20)]))
+  expect Set.of(neighbors(crossed)) == Set.of(
+    [
+      demand([(0, 10), (20, 10)]),
+      demand([(0, 8), (20, 8)]),
+      supply([(8, 0), (8, 20)]),
+      supply([(6, 0), (6, 20)]),
+    ].map(curve => crossed.with_curve(curve))
+  )
+}
+
 test "the search gives up on curves that are far from meeting" {
   set_time_limit(120s)
   low = demand([(0, 2), (5, 2), (10, 1), (15, 1), (20, 0)])
