@@ -1,6 +1,7 @@
 import ../rules/policy { Kind }
 import ../rules/samples { AnySketch, demand, stepped, supply, textbook }
 import ../rules/sketch { Sketch }
+import ./path_reader { read_point }
 
 fn labels(sketch: Sketch) -> List<Label> {
   draw(sketch.solve(), Look {})
@@ -102,4 +103,52 @@ test "a ceiling's guides reach the curves, and its bracket spans the shortage" {
   down = [(30, 12), (60, 6), (50, 8)].map(((q, p)) => line([place(q, 0), place(q, p)]))
   expect paths(sketch, "guides") == [(across + down).join("")]
   expect paths(sketch, "excess") == ["M280.00,391.00 280.00,398.00 460.00,398.00 460.00,391.00"]
+}
+
+// The top left and the bottom right of something that's drawn.
+data Patch { from: Point, to: Point }
+
+fn are_apart(a: Patch, b: Patch) -> Bool {
+  a.to.x <= b.from.x or b.to.x <= a.from.x or a.to.y <= b.from.y or b.to.y <= a.from.y
+}
+
+fn points_of(path: Str) -> List<Point> {
+  path.replace("Z", "").split('M').list()[1].words().list().map(read_point)
+}
+
+fn expect_nothing_covered(sketch: Sketch) {
+  // A path is rounded to a hundredth.
+  tags = paths(sketch, "tag")
+    .map(path => points_of(path))
+    .map(it => Patch { from: it[0].plus(0.01, 0.01), to: it[2].plus(-0.01, -0.01) })
+
+  // "Demand" is the wider name, and measures 60 by 14 in Chromium.
+  words = tags + labels(sketch)
+    .filter(it => it.name == "curve-name")
+    .map(it => Patch { from: it.at.plus(0.0, -11.0), to: it.at.plus(60.0, 3.0) })
+  for i, patch in words { expect words[..i].all(other => are_apart(other, patch)) }
+
+  for letter in labels(sketch).filter(it => it.name == "letter") {
+    badge = Patch { from: letter.at.plus(-9.0, -14.0), to: letter.at.plus(9.0, 4.0) }
+    expect words.all(patch => are_apart(patch, badge))
+  }
+
+  for pointer in paths(sketch, "pointer") {
+    spot = points_of(pointer)[0]
+    expect tags.all(tag => are_apart(tag, Patch { from: spot, to: spot }))
+  }
+}
+
+test "a subsidy's tag doesn't hide the lost value, near the right of the paper" {
+  wide = Sketch(demand([(0, 18), (20, 8)]), supply([(0, 2), (20, 12)]))
+  expect_nothing_covered(wide.with_policy(:subsidy, 100))
+}
+
+test "a low floor's tag doesn't cover the name of demand" {
+  expect_nothing_covered(textbook(:floor, 100))
+}
+
+test "nor does a letter cover that name" {
+  low = Sketch(demand([(0, 20), (19, 0)]), supply([(0, 1), (8, 4), (20, 4)]))
+  expect_nothing_covered(low.with_policy(:subsidy, 450))
 }
