@@ -139,6 +139,10 @@ fn expect_nothing_covered(sketch: Sketch) {
   }
 }
 
+test "tags, letters and names keep apart, and no tag hides a cell" (generated: AnySketch) {
+  expect_nothing_covered(generated.sketch())
+}
+
 test "a subsidy's tag doesn't hide the lost value, near the right of the paper" {
   wide = Sketch(demand([(0, 18), (20, 8)]), supply([(0, 2), (20, 12)]))
   expect_nothing_covered(wide.with_policy(:subsidy, 100))
