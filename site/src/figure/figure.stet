@@ -8,7 +8,7 @@ import ./areas
 import ./frame { corner_point }
 import ./handles
 import ./letters
-import ./marks { Label, Mark, Outline, Point, ink, line, text_width }
+import ./marks { Bounds, Label, Mark, Outline, Point, bounds_of_labels, ink, line, text_width }
 import ./numbers
 import ./palette { Palette }
 import ./policy_marks
@@ -17,22 +17,31 @@ import ./policy_marks
 pub data Look { is_question: Bool = false, colors: Palette = :color }
 
 pub fn draw(solution: Solution, look: Look) -> List<Mark> {
-  var drawn = paper(), policy = policy_marks.draw(solution, look.colors)
+  var drawn = paper()
   if look.is_question {
     drawn.push(instruction())
   } else {
     drawn.append(areas.shaded(solution, look.colors) + areas.legend(solution, look.colors))
-    policy.append(policy_marks.excess(solution, look.colors))
   }
 
   drawn.append(numbers.guides(solution) + numbers.on_axes(solution))
-  for side in Side.all {
-    drawn.append(curve_marks(solution.sketch, side, look.colors))
+  curves = Side.all.flat_map(side => curve_marks(solution.sketch, side, look.colors))
+  drawn.append(curves + policy_and_letters(solution, look, bounds_of_labels(curves)))
+  drawn + headings(solution.sketch.wording)
+}
+
+// The tags keep off the curves' names and the middle of each cell. The letters then keep off the
+// names, the tags and the policy's handle.
+fn policy_and_letters(solution: Solution, look: Look, names: [Bounds]) -> List<Mark> {
+  (market, cells) = (solution.market, lettering.cells(solution))
+  kept_clear = names + cells.map(cell => letters.bounds_at(letters.center_of(cell, market)))
+  var policy = policy_marks.draw(solution, look.colors, kept_clear)
+  if not look.is_question {
+    policy.append(policy_marks.excess(solution, look.colors, kept_clear + bounds_of_labels(policy)))
   }
 
-  taken = [handles.policy_point(solution)] + policy.flat_map(mark => mark.points_along())
-  drawn.append(policy + letters.draw(lettering.cells(solution), solution.market, taken))
-  drawn + headings(solution.sketch.wording)
+  handle = letters.bounds_at(handles.policy_point(solution))
+  policy + letters.draw(cells, market, names + bounds_of_labels(policy) + [handle])
 }
 
 fn paper() -> List<Mark> {
@@ -81,7 +90,8 @@ fn curve_marks(sketch: Sketch, side: Side, colors: Palette) -> List<Mark> {
 fn name_place(sketch: Sketch, side: Side) -> Point {
   end = sketch.curve(side).last_corner()
   beside = corner_point(end).plus(13.0, if end.row is 0 | grid.squares { -6.0 } else { 1.0 })
-  if side == :supply and end == sketch.demand.last_corner() {
+  other = sketch.demand.last_corner()
+  if side == :supply and end.row == other.row and (end.column - other.column).abs() <= 2 {
     beside.plus(0.0, -17.0)
   } else {
     beside

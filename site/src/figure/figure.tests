@@ -156,3 +156,14 @@ test "nor does a letter cover that name" {
   low = Sketch(demand([(0, 20), (19, 0)]), supply([(0, 1), (8, 4), (20, 4)]))
   expect_nothing_covered(low.with_policy(:subsidy, 450))
 }
+
+test "the curves' names keep apart when they end side by side" {
+  expect_nothing_covered(Sketch(demand([(0, 20), (20, 20)]), supply([(0, 0), (19, 20)])))
+  expect_nothing_covered(Sketch(demand([(0, 20), (19, 0)]), supply([(0, 0), (20, 0)])))
+}
+
+test "a letter leaves room for the whole of a name, whose own letters are wide" {
+  axes = grid.Axes { quantity: :to_20, price: :to_40 }
+  scarce = Sketch(demand([(0, 20), (0, 0)]), supply([(2, 0), (2, 20)]), axes: axes)
+  expect_nothing_covered(scarce.with_policy(:subsidy, 15))
+}

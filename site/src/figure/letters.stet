@@ -2,18 +2,23 @@
 import ../rules/lettering { Cell, Sliver }
 import ../rules/market { Market }
 import ./frame { point_at, x_of, y_of }
-import ./marks { Label, Mark, Outline, Point, circle, ink, line }
+import ./marks { Bounds, Label, Mark, Outline, Point, circle, ink, line }
 
 const radius = 9.5
 
-// `taken` has the middles of other things that a letter shouldn't cover.
-pub fn draw(cells: [Cell], market: Market, take taken: List<Point>) -> List<Mark> {
+// The room that a letter needs.
+pub fn bounds_at(middle: Point) -> Bounds {
+  Bounds { middle, width: 2.0 * radius + 1.0, height: 2.0 * radius + 1.0 }
+}
+
+// `taken` has the other things that a letter shouldn't cover.
+pub fn draw(cells: [Cell], market: Market, take taken: List<Bounds>) -> List<Mark> {
   var pointers = List<Mark>(), badges = List<Mark>()
 
   // The cells that have room go first, so that the others can keep clear of their letters.
   for cell in cells.sorted_by(it => not has_room(it, market)) {
     center = center_of(cell, market)
-    at = if has_room(cell, market) and is_clear(center, taken) {
+    at = if has_room(cell, market) and bounds_at(center).is_clear_of(taken) {
       center
     } else {
       clear_place(center, taken)
@@ -28,7 +33,7 @@ pub fn draw(cells: [Cell], market: Market, take taken: List<Point>) -> List<Mark
       }))
     }
 
-    taken.push(at)
+    taken.push(bounds_at(at))
     badges.push(:outline(Outline {
       name: "letter-back",
       path: circle(at, radius),
@@ -60,7 +65,7 @@ fn middle_sliver(cell: Cell) -> Sliver {
   panic("a cell has some area")
 }
 
-fn center_of(cell: Cell, market: Market) -> Point {
+pub fn center_of(cell: Cell, market: Market) -> Point {
   Sliver { unit, low, high } = middle_sliver(cell)
   point_at(market, unit, low).halfway_to(point_at(market, unit + 1, high))
 }
@@ -72,18 +77,14 @@ fn has_room(cell: Cell, market: Market) -> Bool {
   min(height, width) >= 2.0 * radius
 }
 
-fn is_clear(point: Point, taken: [Point]) -> Bool {
-  taken.all(other => other.distance_to(point) >= 2.0 * radius + 1.0)
-}
-
 // Looks in wider and wider rings, and on the right first, where the curves open out. In a
 // corner of the paper, most of each ring is off it, so the rings go on as far as it's wide.
-fn clear_place(center: Point, taken: [Point]) -> Point {
+fn clear_place(center: Point, taken: [Bounds]) -> Point {
   for ring in 0..26 {
     distance = 42.0 + 22.0 * F64(ring)
     for angle in [0.0, 0.5, -0.5, 1.0, -1.0, 1.6, -1.6, 2.3, -2.3, 3.1] {
       point = center.plus(distance * angle.cos(), distance * angle.sin())
-      if frame.is_on_paper(point, radius) and is_clear(point, taken) { return point }
+      if frame.is_on_paper(point, radius) and bounds_at(point).is_clear_of(taken) { return point }
     }
   }
 

@@ -43,12 +43,30 @@ pub fn Label.weight(self) -> Int {
 
 pub type Mark = outline(Outline) | label(Label)
 
-// Points along a centered label, close enough together that no letter fits between them.
-pub fn Mark.points_along(self) -> List<Point> {
-  :label(label) = self else return []
-  half = text_width(label.text, size: label.size) / 2.0
-  (start, end) = (label.at.plus(-half, -5.0), label.at.plus(half, -5.0))
-  List.filled_by(21, i => start.toward(end, F64(i) / 20.0))
+// The room that something takes up.
+pub data Bounds { middle: Point, width: F64, height: F64 }
+
+pub fn Bounds.is_clear_of(self, taken: [Bounds]) -> Bool {
+  taken.all(
+    other => (@middle.x - other.middle.x).abs() >= (@width + other.width) / 2.0
+      or (@middle.y - other.middle.y).abs() >= (@height + other.height) / 2.0
+  )
+}
+
+// This includes a margin round the words.
+pub fn Label.bounds(self) -> Bounds {
+  width = text_width(@text, size: @size)
+  across = match @anchor {
+    "start" => width / 2.0
+    "end" => -width / 2.0
+    else => 0.0
+  }
+
+  Bounds { middle: @at.plus(across, -5.0), width: width + 14.0, height: F64(@size) + 10.0 }
+}
+
+pub fn bounds_of_labels(drawn: [Mark]) -> List<Bounds> {
+  drawn.filter_map(mark => if mark is :label(label) { some(label.bounds()) } else { none })
 }
 
 // These four write the `d` of an SVG path.
@@ -73,7 +91,19 @@ pub fn circle(center: Point, radius: F64) -> Text {
 }
 
 // A saved file has no browser to measure its text, so this is a generous guess.
-pub fn text_width(text: Str, size: Int = 14) -> F64 { 0.57 * F64(size) * F64(text.char_count()) }
+pub fn text_width(text: Str, size: Int = 14) -> F64 {
+  F64(size * text.char_list().sum(percent_wide)) / 100.0
+}
+
+// A bold letter's width, against the font's size. Chinese, Japanese and Korean start at U+2E80.
+fn percent_wide(letter: Char) -> Int {
+  match letter {
+    ' ' | '.' | ',' | ':' | 'f' | 'i' | 'j' | 'l' | 't' | 'I' => 34
+    'm' | 'w' | 'M' | 'W' | '%' | '@' | '—' | '\u{2E80}'..='\u{10FFFF}' => 100
+    'a'..='z' | '0'..='9' | '$' => 61
+    else => 78
+  }
+}
 
 // Moves ascending positions until they're a gap apart. It's the average of pushing them all forward
 // and pushing them all back, so that a crowd stays centered.

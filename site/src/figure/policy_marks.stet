@@ -1,10 +1,11 @@
 // A policy as it's drawn: a wedge or a limit's line, with a tag that names it.
 import ../rules/solution { Solution }
 import ./frame { point_at }
-import ./marks { Label, Mark, Outline, Point, line, text_width }
+import ./marks { Bounds, Label, Mark, Outline, Point, line, text_width }
 import ./palette { Palette }
 
-pub fn draw(solution: Solution, colors: Palette) -> List<Mark> {
+// `taken` has the things that a tag mustn't cover.
+pub fn draw(solution: Solution, colors: Palette, taken: [Bounds]) -> List<Mark> {
   kind = solution.sketch.policy.kind
   if kind == :free { return [] }
   is_slack = solution.is_slack()
@@ -24,6 +25,7 @@ pub fn draw(solution: Solution, colors: Palette) -> List<Mark> {
     "{kind.label} {solution.sketch.amount_text()}{remark}",
     tag_start(solution),
     color,
+    taken,
   )
 }
 
@@ -41,7 +43,7 @@ pub fn ends(solution: Solution) -> (Point, Point) {
   }
 }
 
-// Each tag goes where its policy leaves the paper empty.
+// Each tag starts where its policy usually leaves the paper empty.
 fn tag_start(solution: Solution) -> Point {
   (from, to) = ends(solution)
   match solution.sketch.policy.kind {
@@ -54,7 +56,7 @@ fn tag_start(solution: Solution) -> Point {
 }
 
 // The shortage under a ceiling, or what goes unsold under a floor.
-pub fn excess(solution: Solution, colors: Palette) -> List<Mark> {
+pub fn excess(solution: Solution, colors: Palette, taken: [Bounds]) -> List<Mark> {
   (market, trade) = (solution.market, solution.outcome.trade)
   wished = solution.wished_quantity() else return []
   if wished == trade.quantity { return [] }
@@ -71,25 +73,35 @@ pub fn excess(solution: Solution, colors: Palette) -> List<Mark> {
   text = "{word} {wished - trade.quantity}"
   start = from.halfway_to(to).plus(-tag_width(text) / 2.0, 3.3 * offset)
   [Mark.outline(Outline { name: "excess", path: bracket, stroke: color, width: 1.5 })]
-    + tag("excess-name", text, start, color)
+    + tag("excess-name", text, start, color, taken)
 }
 
 fn tag_width(text: Str) -> F64 { text_width(text) + 14.0 }
 
 // White words on a colored box, which is kept on the paper. `start` is the middle of its left side.
-fn tag(name: Literal, text: Str, start: Point, color: Literal) -> List<Mark> {
+fn tag(name: Literal, text: Str, start: Point, color: Literal, taken: [Bounds]) -> List<Mark> {
   width = tag_width(text)
-  at = Point {
-    x: start.x.clamp(frame.left + 4.0, frame.right - width - 12.0),
-    y: start.y.clamp(frame.top - 6.0, frame.bottom - 15.0),
-  }
-
+  left = start.x.clamp(frame.left + 4.0, frame.right - width - 12.0)
+  at = clear_place(Bounds { middle: Point { x: left + width / 2.0, y: start.y }, width, height: 24.0 }, taken)
   [
     :outline(Outline {
       name: "tag",
-      path: marks.box(at.plus(0.0, -12.0), width, 24.0),
+      path: marks.box(at.plus(-width / 2.0, -12.0), width, 24.0),
       fill: color,
     }),
-    :label(Label { name, text, at: at.plus(width / 2.0, 5.0), is_bold: true, color: "#fff" }),
+    :label(Label { name, text, at: at.plus(0.0, 5.0), is_bold: true, color: "#fff" }),
   ]
+}
+
+// Moves a tag up or down as little as it can.
+fn clear_place(wanted: Bounds, taken: [Bounds]) -> Point {
+  for distance in 0..480 by 3 {
+    for shift in [-distance, distance] {
+      y = (wanted.middle.y + F64(shift)).clamp(frame.top - 6.0, frame.bottom - 15.0)
+      moved = Bounds { ..wanted, middle: Point { ..wanted.middle, y } }
+      if moved.is_clear_of(taken) { return moved.middle }
+    }
+  }
+
+  panic("a figure's few letters and names don't fill the paper's height")
 }
