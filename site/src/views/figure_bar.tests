@@ -1,4 +1,4 @@
-import test_tabs { css, open_tab }
+import test_tabs { BrowserTab, css, open_tab }
 import ./steps { legend, opening_legend, policy_tag }
 
 with test_tabs
@@ -40,4 +40,21 @@ test "a title shows as it's typed, outlasts its popover, and is undone in one st
   expect tab.texts(css(".title, .axis-name")) == ["Figure 2", "Price per bag", "Cups"]
   tab.click("Undo")
   expect tab.texts(css(".title")) == ["The market for coffee"] and tab.is_disabled("Undo")
+}
+
+fn expect_words_in_figure(tab: BrowserTab) {
+  board = tab.bounding_box(css(".board"))
+  for words in tab.bounding_boxes(css(".picture text")) {
+    expect board.x <= words.x and words.x + words.width <= board.x + board.width
+  }
+}
+
+test "a long caption in capitals isn't cut off" {
+  tab = open_tab("/")
+  tab.click("Labels and scales")
+  tab.type(
+    each("Title", "Price axis"),
+    "FIGURE 2: THE MARKET FOR HOME HEATING OIL WHEN THE GOVERNMENT IMPOSES A TAX ON EACH GALLON",
+  )
+  expect_words_in_figure(tab)
 }
