@@ -1,4 +1,6 @@
 import test_tabs { BrowserTab, css, open_tab }
+import ../rules/link
+import ../rules/samples { textbook }
 import ./steps { legend, opening_legend, policy_tag }
 
 with test_tabs
@@ -57,4 +59,17 @@ test "a long caption in capitals isn't cut off" {
     "FIGURE 2: THE MARKET FOR HOME HEATING OIL WHEN THE GOVERNMENT IMPOSES A TAX ON EACH GALLON",
   )
   expect_words_in_figure(tab)
+}
+
+test "captions of any length fit the figure, in narrow or wide letters" {
+  set_time_limit(120s)
+  pair = each("e ", "no", "wm", "08", "OH", "WM", "ЖД", "価格")
+  tab = open_tab("/")
+  for pairs in 5..=45 by 5 {
+    text = pair.repeat(pairs)
+    wording = Wording { title: text, price_axis: text, quantity_axis: text }
+    tab.visit("/#{link.write(textbook(:tax, 600).with_wording(wording))}")
+    expect tab.texts(css(".title, .axis-name")).all(it => it == text.trim())
+    expect_words_in_figure(tab)
+  }
 }
