@@ -101,28 +101,35 @@ fn name_place(sketch: Sketch, side: Side) -> Point {
 const middle = (frame.left + frame.right) / 2.0
 
 fn headings(wording: Wording) -> List<Mark> {
-  title_size =
-    [20, 18, 16].first_where(size => text_width(wording.title, size: size) < 740.0) else 14
   [
-    :label(Label {
+    Label {
       name: "title",
       text: wording.title,
       at: Point { x: middle, y: 32.0 },
-      size: title_size,
+      size: 20,
       is_bold: true,
-    }),
-    :label(Label {
+    },
+    Label {
       name: "axis-name",
       text: wording.price_axis,
       at: Point { x: 56.0, y: frame.top - 28.0 },
       anchor: "start",
-    }),
-    :label(Label {
+    },
+    Label {
       name: "axis-name",
       text: wording.quantity_axis,
       at: Point { x: middle, y: frame.bottom + 52.0 },
-    }),
-  ]
+    },
+  ].map(label => Mark.label(shrunk_to_fit(label)))
+}
+
+fn shrunk_to_fit(take label: Label) -> Label {
+  while label.size > 1 and not fits_across(label.bounds()) { label.size -= 1 }
+  label
+}
+
+fn fits_across(bounds: Bounds) -> Bool {
+  bounds.width / 2.0 <= min(bounds.middle.x, frame.width - bounds.middle.x)
 }
 
 fn instruction() -> Mark {

@@ -99,7 +99,7 @@ pub fn text_width(text: Str, size: Int = 14) -> F64 {
 fn percent_wide(letter: Char) -> Int {
   match letter {
     ' ' | '.' | ',' | ':' | 'f' | 'i' | 'j' | 'l' | 't' | 'I' => 34
-    'm' | 'w' | 'M' | 'W' | '%' | '@' | '—' | '\u{2E80}'..='\u{10FFFF}' => 100
+    'm' | 'w' | 'M' | 'W' | '%' | '@' | '—' | 'А'..='Я' | '\u{2E80}'..='\u{10FFFF}' => 100
     'a'..='z' | '0'..='9' | '$' => 61
     else => 78
   }
