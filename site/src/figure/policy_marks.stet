@@ -82,7 +82,10 @@ fn tag_width(text: Str) -> F64 { text_width(text) + 14.0 }
 fn tag(name: Literal, text: Str, start: Point, color: Literal, taken: [Bounds]) -> List<Mark> {
   width = tag_width(text)
   left = start.x.clamp(frame.left + 4.0, frame.right - width - 12.0)
-  at = clear_place(Bounds { middle: Point { x: left + width / 2.0, y: start.y }, width, height: 24.0 }, taken)
+  at = clear_place(
+    Bounds { middle: Point { x: left + width / 2.0, y: start.y }, width, height: 24.0 },
+    taken,
+  )
   [
     :outline(Outline {
       name: "tag",

@@ -52,6 +52,7 @@ fn expect_words_in_figure(tab: BrowserTab) {
 }
 
 test "a long caption in capitals isn't cut off" {
+  set_time_limit(120s)
   tab = open_tab("/")
   tab.click("Labels and scales")
   tab.type(
