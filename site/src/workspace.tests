@@ -128,3 +128,15 @@ test "the 20 newest earlier sketches are listed, once each, and no untouched exa
   newest = [5] + List.filled_by(18, i => 23 - i) + [4]
   expect tab.texts(css(".earlier button")) == newest.map(it => "Untitled (quota of {it} units)")
 }
+
+test "an earlier sketch with a long title fits a phone's menu" {
+  set_time_limit(120s)
+  tab = open_tab("/")
+  tab.resize(360, 740)
+  tab.click("Labels and scales")
+  tab.type("Title", "A long title ".repeat(6))
+  tab.press("escape")
+  reopen(tab, "Rent control")
+  tab.click("Examples")
+  expect tab.bounding_box(css(".earlier button")).width <= 360.0
+}

@@ -13,3 +13,4 @@ h1 img { width: 1.6rem }
 
 .earlier { display: grid; margin-top: 0.25rem; border-top: 1px solid var(--border) }
 .earlier small { padding: 0.4rem 0.5rem 0.2rem }
+.earlier :global(button) { height: auto; white-space: normal }
