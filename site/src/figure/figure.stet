@@ -8,7 +8,7 @@ import ./areas
 import ./frame { corner_point }
 import ./handles
 import ./letters
-import ./marks { Bounds, Label, Mark, Outline, Point, bounds_of_labels, ink, line, text_width }
+import ./marks { Bounds, Label, Mark, Outline, Point, bounds_of_labels, ink, line }
 import ./numbers
 import ./palette { Palette }
 import ./policy_marks

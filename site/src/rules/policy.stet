@@ -62,7 +62,7 @@ pub fn Policy.trade_in(self, market: Market) -> Trade {
 
   claim if @kind == :quota { result.quantity <= @amount }
 
-  // A limit changes nothing exactly when the free market keeps to it. Nor does this call `permits`.
+  // A limit changes nothing exactly when the free market keeps to it. This checks `permits`.
   spec free = market.free_trade()
   claim if @kind == :ceiling {
     (result == free) == (free.quantity == 0 or free.buyers_pay <= @amount * ticks_per_cent)
