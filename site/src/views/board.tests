@@ -119,3 +119,30 @@ test "a curve with eight corners says why it won't bend again" {
   expect tab.count(css(".handles-demand .corner")) == 8 and legend(tab) == opening_legend
   expect tab.has_text(css(".toast"), "A curve can have 8 corners.")
 }
+
+// Presses at a point of the viewBox, moves by some pixels of the screen, and lets go.
+fn press_and_slip(tab: BrowserTab, at: Point, right: F64, down: F64) {
+  pixel = frame.width / tab.bounding_box(css(".board")).width
+  tab.point_at(css(".board"), at.x, at.y)
+  tab.pointer_down()
+  tab.point_at(css(".board"), at.x + right * pixel, at.y + down * pixel)
+  tab.pointer_up()
+}
+
+// This is 25 units and $5.50, which is between two gridlines.
+const on_supply = Point { x: 250.0, y: 394.5 }
+
+test "a click on a line changes nothing, and a pull from there adds a corner in one step" {
+  set_time_limit(120s)
+  tab = open_tab("/")
+  press_and_slip(tab, on_supply, 1.0, 0.0)
+  expect legend(tab) == opening_legend
+  expect tab.count(css(".corner")) == 6 and tab.is_disabled("Undo")
+
+  tab.pointer_down()
+  point(tab, 5, 4)
+  tab.pointer_up()
+  expect tab.count(css(".corner")) == 7 and tab.is_focused("Supply corner at 25 units, $4")
+  tab.click("Undo")
+  expect legend(tab) == opening_legend and tab.is_disabled("Undo")
+}
