@@ -1,4 +1,8 @@
-import test_tabs { BrowserTab, css, open_tab }
+import json
+import test_tabs { BrowserTab, css, open_blank_tab, open_tab }
+import ../rules/examples
+import ../rules/policy { Kind }
+import ../rules/solution { Solution }
 import ./steps { free_legend, legend, opening_legend, policy_tag }
 
 with test_tabs
@@ -145,4 +149,35 @@ test "a click on a line changes nothing, and a pull from there adds a corner in 
   expect tab.count(css(".corner")) == 7 and tab.is_focused("Supply corner at 25 units, $4")
   tab.click("Undo")
   expect legend(tab) == opening_legend and tab.is_disabled("Undo")
+}
+
+// Places along each piece of the curves and along the policy's line, apart from the + marks.
+fn places_on_lines(solution: Solution) -> List<Point> {
+  var lines: List<(Point, Point)> = [policy_marks.ends(solution)], pluses = List<Point>()
+  for curve in [solution.sketch.demand, solution.sketch.supply] {
+    for i in 1..curve.corners.size {
+      lines.push((corner_point(curve.corners[i - 1]), corner_point(curve.corners[i])))
+      if handles.bend_point(solution, curve, i) is some(plus) { pluses.push(plus) }
+    }
+  }
+
+  lines
+    .flat_map(((from, to)) => [0.0, 0.23, 0.5, 0.81].map(share => from.toward(to, share)))
+    .filter(at => pluses.all(plus => plus.distance_to(at) > 12.0))
+}
+
+test "no press that moves under four pixels changes anything, on any line or size of screen" {
+  set_time_limit(5m)
+
+  // These amounts are between the steps that a drag would take them to.
+  (kind, amount) = each((Kind.tax, 625), (Kind.ceiling, 625), (Kind.quota, 32))
+  sketch = examples.coffee().with_policy(kind, amount)
+  tab = open_blank_tab()
+  tab.resize(each(1366, 400), 800)
+  tab.store(:local, "sketch", json.encode(sketch))
+  tab.visit("/")
+  for i, at in places_on_lines(sketch.solve()) {
+    press_and_slip(tab, at, 3.9 * F64(i).cos(), 3.9 * F64(i).sin())
+    expect tab.is_disabled("Undo") and tab.stored(:local, "sketch") == json.encode(sketch)
+  }
 }
