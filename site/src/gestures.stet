@@ -1,11 +1,18 @@
 // What the pointer is holding, and which corner is selected.
+import ./figure/frame { nearest_corner }
 import ./figure/handles { Drag, Handle }
 import ./figure/marks { Point }
 import ./rules/curve { Curve, Side }
 import ./rules/grid { Corner }
 import ./workspace
 
-data Hold { drag: Drag, pointer_id: Int }
+// A press is only a click until it has moved this many pixels of the screen.
+const least_pull = 4.0
+
+pub data Pointer { id: Int, in_figure: Point, on_screen: Point }
+
+// `plus` is the + mark that was pressed, if one was.
+data Hold { drag: Drag, press: Pointer, plus: Handle?, is_pulled: Bool = false }
 
 var hold: Hold? = none
 
@@ -28,23 +35,42 @@ pub fn select(side: Side, index: Size) {
 
 pub fn deselect() { @selected_place = none }
 
-pub fn grab(handle: Handle, pointer: Point, pointer_id: Int) {
+pub fn grab(handle: Handle, press: Pointer) {
   workspace.keep_preview()
-  deselect()
-  @hold = Hold { drag: Drag(workspace.current, handle, pointer), pointer_id }
+  if handle.part is :corner(side, index) { select(side, index) } else { deselect() }
+  @hold = Hold {
+    drag: Drag(workspace.current, handle, press.in_figure),
+    press,
+    plus: if handle.part is :corner(_, _) {
+      none
+    } else {
+      handles.plus_under(workspace.solution, press.in_figure)
+    },
+  }
+
   workspace.preview(workspace.current)
-  move_to(pointer, pointer_id)
 }
 
-pub fn move_to(pointer: Point, pointer_id: Int) {
+pub fn move_to(pointer: Pointer) {
   held = @hold else return
-  if not @is_dragging or held.pointer_id != pointer_id { return }
-  workspace.preview(held.drag.to(pointer) else return)
+  if not @is_dragging or held.press.id != pointer.id { return }
+  if not held.is_pulled {
+    if pointer.on_screen.distance_to(held.press.on_screen) < least_pull { return }
+    @hold = Hold { ..held, is_pulled: true }
+  }
+
+  workspace.preview(held.drag.to(pointer.in_figure) else return)
   if held.drag.handle.part is :corner(side, index) | :bend(side, index) { select(side, index) }
 }
 
 pub fn let_go(pointer_id: Int) {
-  if @hold?.pointer_id != pointer_id { return }
+  held = @hold else return
+  if held.press.id != pointer_id { return }
+  is_click = @is_dragging and not held.is_pulled
+  if is_click and held.plus is some(Handle { part: :bend(side, index), at }) {
+    add_corner(side, index, at)
+  }
+
   @hold = none
   workspace.keep_preview()
 }
@@ -58,8 +84,8 @@ pub fn nudge(side: Side, index: Size, right: Int, up: Int) {
   if reshape(workspace.current.curve(side).nudged(index, right, up)) { select(side, index) }
 }
 
-pub fn add_corner(side: Side, index: Size, at: Corner) {
-  if reshape(workspace.current.curve(side).bent(index, at)) { select(side, index) }
+pub fn add_corner(side: Side, index: Size, at: Point) {
+  if reshape(workspace.current.curve(side).bent(index, nearest_corner(at))) { select(side, index) }
 }
 
 pub fn remove_corner(side: Side, index: Size) {

@@ -36,6 +36,21 @@ pub fn bend_point(solution: Solution, curve: Curve, index: Size) -> Point? {
     )
 }
 
+pub const plus_radius = 7.0
+
+// Finds the + mark, at one of those points, that the pointer is on. Its outline counts too.
+pub fn plus_under(solution: Solution, pointer: Point) -> Handle? {
+  var pluses = List<Handle>()
+  for curve in [solution.sketch.demand, solution.sketch.supply] {
+    for index in 1..curve.corners.size {
+      at = bend_point(solution, curve, index) else continue
+      pluses.push(Handle { part: :bend(curve.side, index), at })
+    }
+  }
+
+  nearest(pluses, pointer, plus_radius + 1.0)
+}
+
 // Finds what a press would take hold of. Corners and the policy's handle come before lines.
 pub fn handle_near(solution: Solution, pointer: Point, reach: F64) -> Handle? {
   curves = [solution.sketch.demand, solution.sketch.supply]

@@ -27,6 +27,11 @@
 
 .board:hover:not(.dragging) .bend, .bend:focus-visible { opacity: 1 }
 
+/* A finger can't hover, and mustn't tap a + that it can't see. */
+@media (any-pointer: coarse) {
+  .board:not(.dragging) .bend { opacity: 1 }
+}
+
 .policy-handle { fill: #5b34b8; stroke: white; stroke-width: 1.8; stroke-linejoin: round }
 .stem { stroke: #5b34b8; stroke-width: 1.5; stroke-dasharray: 2 3 }
 .arrows { fill: none; stroke-linecap: round }

@@ -1,10 +1,10 @@
 // The figure on the screen, with the handles that reshape it.
 import widgets/toasts
-import ../figure/frame { corner_point, nearest_corner }
+import ../figure/frame { corner_point }
 import ../figure/handles { Handle }
 import ../figure/marks { Mark, Point, line }
 import ../figure/policy_marks
-import ../gestures
+import ../gestures { Pointer }
 import ../rules/curve { Side, max_corners }
 import ../rules/grid { Corner }
 import ../workspace
@@ -22,7 +22,7 @@ pub view Board(marks: [Mark]) {
     aria-label="Supply and demand figure"
     on.pointerdown={press(event)}
     on.pointermove={
-      gestures.move_to(point_of(event), event.id)
+      gestures.move_to(pointer_of(event))
       @is_over_handle = handle_under(event) is not none
     }
     on.pointerup={
@@ -48,6 +48,14 @@ fn point_of(event: PointerEvent) -> Point {
   Point { x: event.x * frame.width / event.width, y: event.y * frame.width / event.width }
 }
 
+fn pointer_of(event: PointerEvent) -> Pointer {
+  Pointer {
+    id: event.id,
+    in_figure: point_of(event),
+    on_screen: Point { x: event.client_x, y: event.client_y },
+  }
+}
+
 fn handle_under(event: PointerEvent) -> Handle? {
   reach_in_pixels = if event.touch { 22.0 } else { 15.0 }
   handles.handle_near(
@@ -64,7 +72,7 @@ fn press(event: PointerEvent) {
     return toasts.show("A curve can have {max_corners} corners. Remove one to bend it here.")
   }
 
-  gestures.grab(handle, point_of(event), event.id)
+  gestures.grab(handle, pointer_of(event))
 }
 
 fn focus_selected() {
@@ -100,7 +108,7 @@ view CurveHandles(side: Side) {
 
 view BendHandle(side: Side, index: Size, at: Point) {
   fn add_corner() {
-    gestures.add_corner(side, index, nearest_corner(at))
+    gestures.add_corner(side, index, at)
     focus_selected()
   }
 
@@ -113,7 +121,7 @@ view BendHandle(side: Side, index: Size, at: Point) {
     on.keydown.enter={add_corner()}
     on.keydown.space.prevent={add_corner()}
   >
-    <circle r="7"/>
+    <circle r={handles.plus_radius}/>
     <path d="M-4,0h8M0,-4v8"/>
   </g>
 }

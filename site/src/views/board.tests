@@ -3,7 +3,7 @@ import test_tabs { BrowserTab, css, open_blank_tab, open_tab }
 import ../rules/examples
 import ../rules/policy { Kind }
 import ../rules/solution { Solution }
-import ./steps { free_legend, legend, opening_legend, policy_tag }
+import ./steps { enter, free_legend, legend, opening_legend, policy_tag }
 
 with test_tabs
 
@@ -116,7 +116,8 @@ test "only a corner between the ends can be removed" {
 test "a curve with eight corners says why it won't bend again" {
   tab = open_tab("/")
   for column in [5, 8, 12, 14, 16, 17] {
-    hold(tab, (column, 18 - column), (column, 18 - column))
+    hold(tab, (column, 18 - column), (column, 19 - column))
+    point(tab, column, 18 - column)
     tab.pointer_up()
   }
 
@@ -180,4 +181,42 @@ test "no press that moves under four pixels changes anything, on any line or siz
     press_and_slip(tab, at, 3.9 * F64(i).cos(), 3.9 * F64(i).sin())
     expect tab.is_disabled("Undo") and tab.stored(:local, "sketch") == json.encode(sketch)
   }
+}
+
+test "a press that moves four pixels is a pull, on any size of screen" {
+  set_time_limit(120s)
+  tab = open_tab("/")
+  tab.resize(each(1920, 400), 1200)
+  press_and_slip(tab, on_supply, 0.0, 4.1)
+  expect tab.count(css(".corner")) == 7
+}
+
+test "a click on a + adds its corner in one step, even where a limit's line crosses it" {
+  set_time_limit(120s)
+  tab = open_tab("/")
+  tab.click("Floor")
+  enter(tab, "Lowest legal price", each("10", "13.50"))
+  press_and_slip(tab, Point { x: 606.0, y: 226.5 }, 1.0, 0.0)
+  expect tab.count(css(".corner")) == 7 and tab.is_focused("Supply corner at 85 units, $14")
+  tab.click("Undo")
+  expect tab.count(css(".corner")) == 6
+  tab.click("Bend supply after corner 2")
+  expect tab.count(css(".corner")) == 7
+}
+
+test "Escape or Undo cancels a press on a +" {
+  set_time_limit(120s)
+  tab = open_tab("/")
+  tab.hover("Bend supply after corner 2")
+  tab.pointer_down()
+  tab.press(each("escape", "ctrl+z"))
+  tab.pointer_up()
+  expect tab.count(css(".corner")) == 6 and tab.is_disabled("Undo")
+}
+
+test "a click on a corner selects it" {
+  set_time_limit(120s)
+  tab = open_tab("/")
+  press_and_slip(tab, Point { x: 200.0, y: 195.0 }, 1.0, 0.0)
+  expect tab.is_focused("Demand corner at 15 units, $15") and tab.is_disabled("Undo")
 }
