@@ -101,6 +101,23 @@ test "an awkward figure says so, and is tidied in one step" {
   expect policy_tag(tab) == "Tax $5"
 }
 
+test "a subsidy that would add to a fixed supply runs off the curves, and isn't suggested" {
+  tab = open_tab("/")
+  tab.click("Examples")
+  tab.click("A tax on a fixed supply")
+  expect tab.is_visible("Ready for an exam")
+  tab.click("Subsidy")
+  enter(tab, "Subsidy per unit", "8")
+  expect tab.is_visible("Ready for an exam") and legend(tab) == "$300 $2,000 −$800 $0"
+  expect tab.texts(css(".after strong"))[..3] == ["100", "$12", "$20"]
+
+  enter(tab, "Subsidy per unit", "11")
+  expect tab.texts(css(".readiness strong")) == ["Runs off the curves"]
+  expect tab.texts(css(".after strong"))[0] == "150"
+  expect tab.has_text(css(".note"), "edge of the paper")
+  expect tab.texts(css(".suggestions button")) == ["$1", "$2.50", "$4.50", "$6", "$7.50"]
+}
+
 test "Tidy up says when it finds nothing, and leaves the figure alone" {
   set_time_limit(120s)
   jagged = Sketch(
