@@ -4,11 +4,14 @@ import ./market { Market, Trade }
 import ./money { is_whole_cents }
 import ./outcome { Share }
 import ./policy { Kind }
+import ./readings
 import ./shading { Shape }
 import ./sketch { Sketch }
 import ./solution { Solution }
 
 pub fn is_tidy(solution: Solution) -> Bool {
+  claim if result { readings.are_on_curves(solution) }
+
   solution.free.trade.quantity > 0
     and lands_on_whole_units(solution)
     and is_in_whole_cents(solution)
@@ -71,6 +74,8 @@ const max_suggestions = 5
 
 // A few amounts that make the sketch's policy tidy and interesting, spread over all that do.
 pub fn suggested_amounts(sketch: Sketch) -> List<Sketch> {
+  claim every suggested in result { readings.are_on_curves(suggested.solve()) }
+
   found = at_each_step(sketch, sketch.policy.kind).filter(it => is_interesting(it) and is_tidy(it))
   count = min(found.size, max_suggestions)
   List.filled_by(count, i => found[(2 * i + 1) * found.size / (2 * count)].sketch)

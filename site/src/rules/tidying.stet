@@ -1,5 +1,6 @@
 // Looks for a tidy figure that's close to the one that was drawn.
 import ./curve { Side }
+import ./readings
 import ./sketch { Sketch }
 import ./solution { Solution }
 import ./tidy { is_tidy }
@@ -16,6 +17,8 @@ pub fn nearest_tidy(sketch: Sketch) -> Sketch? {
       and has_same_setting(found, sketch)
       and is_same_sort(found.solve(), sketch.solve())
   }
+
+  claim if result is some(found) { readings.are_on_curves(found.solve()) }
 
   effect = effect_of(sketch.solve())
   var seen = Set.of([sketch]), queue = Deque<Sketch>()
