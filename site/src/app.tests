@@ -1,7 +1,7 @@
 import test_tabs { css, open_tab }
 import ./rules/grid { Axes }
 import ./rules/link
-import ./rules/samples { demand, supply }
+import ./rules/samples { demand, supply, textbook }
 import ./rules/sketch { Sketch }
 import ./views/steps { enter, free_legend, legend, opening_legend, policy_tag }
 
@@ -107,6 +107,7 @@ test "a subsidy that would add to a fixed supply runs off the curves, and isn't 
   tab.click("A tax on a fixed supply")
   expect tab.is_visible("Ready for an exam")
   tab.click("Subsidy")
+  expect policy_tag(tab) == "Subsidy $4"
   enter(tab, "Subsidy per unit", "8")
   expect tab.is_visible("Ready for an exam") and legend(tab) == "$300 $2,000 −$800 $0"
   expect tab.texts(css(".after strong"))[..3] == ["100", "$12", "$20"]
@@ -116,6 +117,26 @@ test "a subsidy that would add to a fixed supply runs off the curves, and isn't 
   expect tab.texts(css(".after strong"))[0] == "150"
   expect tab.has_text(css(".note"), "edge of the paper")
   expect tab.texts(css(".suggestions button")) == ["$1", "$2.50", "$4.50", "$6", "$7.50"]
+}
+
+test "a figure that runs off says what to try, and Tidy up brings it back onto the curves" {
+  set_time_limit(120s)
+
+  // Supply starts at 40 units, and crosses demand at 50.
+  late = textbook(:free, 0).with_curve(supply([(8, 0), (13, 20)]))
+  (sketch, advice) = each(
+    (late.with_policy(:tax, 1100), "Try a smaller tax."),
+    (textbook(:subsidy, 1255), "Try a smaller subsidy."),
+    (textbook(:ceiling, 0), "Try a higher ceiling."),
+    (textbook(:floor, 1500), "Try a lower floor."),
+    (late.with_policy(:quota, 35).with_auction(true), "Try a larger quota."),
+    (textbook(:tax, 600).with_curve(demand([(0, 18), (20, 14)])), "cross inside the paper."),
+  )
+
+  tab = open_tab("/#{link.write(sketch)}")
+  expect tab.is_visible("Runs off the curves") and tab.has_text(css(".readiness"), advice)
+  tab.click("Tidy up")
+  expect tab.is_visible("Ready for an exam")
 }
 
 test "Tidy up says when it finds nothing, and leaves the figure alone" {

@@ -28,6 +28,15 @@ test "only a price limit that binds has a row for its excess" {
   expect headings(textbook(:ceiling, 900).solve())[2] == "With a price ceiling of $9 (not binding)"
 }
 
+test "the table reads the very ends of the curves" {
+  (floor, subsidy) = (textbook(:floor, 1300), textbook(:subsidy, 1200))
+  expect after(floor, "Quantity traded")?.value == "25"
+    and after(floor, "Unsold units")?.value == "75"
+  expect rows(subsidy.solve())[..3].map(row => row.after.value) == ["90", "$0", "$12"]
+  expect after(textbook(:ceiling, 200), "Shortage")
+    == Answer { value: "80", working: ["80 wanted − 0 offered"] }
+}
+
 test "the quantity's working names what set it" {
   (sketch, reason) = each(
     (textbook(:subsidy, 300), "Units that are worth at least their cost − $3"),

@@ -109,14 +109,18 @@ fn Market.crossing_price(self, wedge: Money) -> Money {
 
   next = @units_worth_trading(wedge)
   last = next - 1
-  if @demand.at(last).end < @supply.at(last).end + wedge { return @crossing_within(last, wedge) }
-  if @demand.at(next).start > @supply.at(next).start + wedge {
-    return @crossing_within(next, wedge)
-  }
-
+  if @crossed_unit(next, wedge) is some(unit) { return @crossing_within(unit, wedge) }
   lowest = max(@demand.at(next).start, @supply.at(last).end + wedge)
   highest = min(@demand.at(last).end, @supply.at(next).start + wedge)
   (lowest + highest) / 2
+}
+
+// The unit in which the curves cross, if they don't meet right at the quantity that's traded.
+pub fn Market.crossed_unit(self, quantity: Units, wedge: Money) -> Int? {
+  last = quantity - 1
+  if @demand.at(last).end < @supply.at(last).end + wedge { return last }
+  if @demand.at(quantity).start > @supply.at(quantity).start + wedge { return quantity }
+  none
 }
 
 // Partway through a unit, the crossing is rounded to the nearest cent.

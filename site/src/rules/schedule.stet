@@ -46,7 +46,7 @@ pub spec fn Schedule.follows(self, curve: Curve, axes: Axes) -> Bool {
     }
 }
 
-spec fn lie_along(strips: [Strip], from: Corner, to: Corner, axes: Axes) -> Bool {
+pub spec fn lie_along(strips: [Strip], from: Corner, to: Corner, axes: Axes) -> Bool {
   (first, end) = (axes.units_at(from.column), axes.units_at(to.column))
   end <= strips.size
     and every unit in first..end { is_on_piece(strips[unit], unit - first, from, to, axes) }

@@ -1,4 +1,5 @@
-// A figure is tidy if a student can work it out with no rounding and no parts of a cent.
+// A figure is tidy if a student can work it out from the curves as they're drawn, with no rounding
+// and no parts of a cent.
 import ./grid { Axes }
 import ./market { Market, Trade }
 import ./money { is_whole_cents }
@@ -9,13 +10,17 @@ import ./shading { Shape }
 import ./sketch { Sketch }
 import ./solution { Solution }
 
-pub fn is_tidy(solution: Solution) -> Bool {
-  claim if result { readings.are_on_curves(solution) }
+pub type Readiness = no_trade | runs_off | awkward | ready
 
-  solution.free.trade.quantity > 0
-    and lands_on_whole_units(solution)
-    and is_in_whole_cents(solution)
+pub fn readiness(solution: Solution) -> Readiness {
+  claim if result == :ready { readings.are_on_curves(solution) }
+
+  if solution.free.trade.quantity == 0 { return :no_trade }
+  if readings.run_off(solution) { return :runs_off }
+  if lands_on_whole_units(solution) and is_in_whole_cents(solution) { :ready } else { :awkward }
 }
+
+pub fn is_tidy(solution: Solution) -> Bool { readiness(solution) == :ready }
 
 pub fn is_in_whole_cents(solution: Solution) -> Bool {
   (free, outcome) = (solution.free, solution.outcome)
@@ -88,13 +93,19 @@ pub fn introduce(sketch: Sketch, kind: Kind) -> Sketch {
   best.sketch
 }
 
-fn awkwardness(solution: Solution) -> (Bool, Int, Int) {
+fn awkwardness(solution: Solution) -> (Bool, Bool, Int, Int) {
   (policy, free_quantity) = (solution.sketch.policy, solution.free.trade.quantity)
   aim = if policy.kind == :subsidy { free_quantity * 13 / 10 } else { free_quantity * 6 / 10 }
   miss = (solution.outcome.trade.quantity - aim).abs()
-  penalty = if is_tidy(solution) { 0 } else { free_quantity / 4 + 1 }
+  verdict = readiness(solution)
+  penalty = if verdict == :ready { 0 } else { free_quantity / 4 + 1 }
 
   // An upright curve gives every amount the same quantity, and then a modest amount is best.
   modest = policy.kind.max_amount(solution.sketch.axes) / 5
-  (not is_interesting(solution), miss + penalty, (policy.amount - modest).abs())
+  (
+    verdict == :runs_off,
+    not is_interesting(solution),
+    miss + penalty,
+    (policy.amount - modest).abs(),
+  )
 }

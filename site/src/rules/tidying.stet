@@ -1,5 +1,6 @@
 // Looks for a tidy figure that's close to the one that was drawn.
 import ./curve { Side }
+import ./policy { Amount }
 import ./readings
 import ./sketch { Sketch }
 import ./solution { Solution }
@@ -21,8 +22,9 @@ pub fn nearest_tidy(sketch: Sketch) -> Sketch? {
   claim if result is some(found) { readings.are_on_curves(found.solve()) }
 
   effect = effect_of(sketch.solve())
-  var seen = Set.of([sketch]), queue = Deque<Sketch>()
-  queue.push_back(sketch)
+  start = sketch.with_amount(amount_on_curves(sketch, effect) else sketch.policy.amount)
+  var seen = Set.of([start]), queue = Deque<Sketch>()
+  queue.push_back(start)
   for _ in 0..max_tries {
     invariant every waiting in queue { has_same_setting(waiting, sketch) }
 
@@ -61,6 +63,15 @@ type Effect = changes_nothing | changes_trade | stops_trade
 fn effect_of(solution: Solution) -> Effect {
   if solution.outcome.trade == solution.free.trade { return :changes_nothing }
   if solution.outcome.trade.quantity > 0 { :changes_trade } else { :stops_trade }
+}
+
+// An amount can run off by far more than the few steps that the search tries. This is the nearest
+// one that doesn't, if there is one.
+fn amount_on_curves(sketch: Sketch, effect: Effect) -> Amount? {
+  ([sketch.solve()] + tidy.at_each_step(sketch, sketch.policy.kind))
+    .filter(it => not readings.run_off(it) and effect_of(it) == effect)
+    .map(it => it.sketch.policy.amount)
+    .min_by(amount => (amount - sketch.policy.amount).abs())
 }
 
 fn neighbors(sketch: Sketch) -> List<Sketch> {

@@ -61,3 +61,8 @@ test "the search gives up on curves that are far from meeting" {
   high = supply([(0, 18), (5, 18), (10, 19), (15, 19), (20, 20)])
   expect nearest_tidy(Sketch(low, high)) is none
 }
+
+test "an amount that runs far off comes back to the end of the curves, which stay put" {
+  expect nearest_tidy(textbook(:subsidy, each(1255, 1450, 1940))) == textbook(:subsidy, 1200)
+  expect nearest_tidy(textbook(:floor, 1700)) == textbook(:floor, 1300)
+}
