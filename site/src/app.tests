@@ -201,6 +201,17 @@ test "random use breaks nothing" {
   open_tab("/").run_random_steps(150)
 }
 
+test "the page doesn't jump from under a click, after a reload has made it shorter" {
+  set_time_limit(120s)
+  tab = open_tab("/")
+  tab.click("Question")
+  tab.click("See the working ↓")
+  expect tab.bounding_box("Quota").y < 0.0
+  tab.reload()
+  tab.click("Quota")
+  expect policy_tag(tab) == "Quota 30 units"
+}
+
 test "the legend's swatches match the areas, and no two are alike" {
   tab = open_tab("/")
   tab.click(each("Tax", "Subsidy", "Black and white"))
