@@ -1,3 +1,4 @@
+import router
 import widgets/shortcuts
 import widgets/toasts
 import widgets/tooltips
@@ -26,6 +27,12 @@ fn run(shortcut: Shortcut) {
     :redo => workspace.step_forward()
     :cancel => gestures.abandon()
   }
+}
+
+// A reload can make the page too short for its old scroll position, which then keeps pulling it
+// down. Going to the same address ends that, and adds nothing to the browser's history.
+task start_at_top {
+  if router.url == "/" { router.push("/") }
 }
 
 view Page() {
