@@ -1,4 +1,6 @@
 import test_tabs { css, open_tab }
+import ../rules/link
+import ../rules/samples { long_sums }
 import ./steps { enter }
 
 with test_tabs
@@ -33,4 +35,13 @@ test "the table's columns and notes follow the policy" {
   tab.click("Ceiling")
   expect tab.texts(css("thead th"))[2] == "With a price ceiling of $6"
   expect tab.texts(css(".after strong")).join(" ") == "30 $6 $6 30 $277.50 $45 $0 $60 $382.50"
+}
+
+test "an answer's fraction of a cent stays on its line, on narrow paper" {
+  set_time_limit(120s)
+  tab = open_tab("/#{link.write(long_sums(:subsidy, 45_000))}")
+  tab.set_printing(true)
+  tab.resize(480, 800)
+  answers = tab.bounding_boxes(css(".before strong, .after strong, .difference"))
+  expect answers.all(it => it.height < 1.5 * answers[0].height)
 }
