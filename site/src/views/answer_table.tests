@@ -1,5 +1,6 @@
 import test_tabs { css, open_tab }
 import ../rules/link
+import ../rules/policy { Kind }
 import ../rules/samples { long_sums }
 import ./steps { enter }
 
@@ -44,4 +45,22 @@ test "an answer's fraction of a cent stays on its line, on narrow paper" {
   tab.resize(480, 800)
   answers = tab.bounding_boxes(css(".before strong, .after strong, .difference"))
   expect answers.all(it => it.height < 1.5 * answers[0].height)
+}
+
+test "each sum with a sign or a fraction is on one line, and the page still fits" {
+  set_time_limit(5m)
+  (kind, amount) = each((Kind.subsidy, 45_000), (Kind.floor, 150_000), (Kind.quota, 33))
+  tab = open_tab("/#{link.write(long_sums(kind, amount).with_auction(true))}")
+  for (width, is_printing) in [(1366, false), (700, false), (360, false), (680, true)] {
+    tab.resize(width, 800)
+    tab.set_printing(is_printing)
+    words = tab.texts(css(".story, dd, td strong, td small, .note")).join(" ")
+    breakable =
+      words.words().list().filter(it => it.contains("/") or it.contains("−$") or it.contains("+$"))
+
+    // Only an element can be measured.
+    expect tab.texts(css(".sum")).join(" ") == breakable.join(" ")
+    expect tab.bounding_boxes(css(".sum")).all(it => it.height < 22.0)
+    expect not tab.overflows_horizontally(css("html, dl"))
+  }
 }
