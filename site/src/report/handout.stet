@@ -6,6 +6,7 @@ import ../figure/palette { Palette }
 import ../figure/svg
 import ../rules/solution { Solution }
 import ./answers { Answer, Row }
+import ./runs { Run }
 import ./story
 
 const style: Html = embed "handout_style.html"
@@ -46,16 +47,22 @@ fn table_row(row: Row, column_count: Int, is_blank: Bool) -> Html {
 }
 
 fn cell(answer: Answer) -> Html {
-  "<td><b>{answer.value}</b><i>{answer.letters}</i>{answer.working.map(line => small(line))}</td>"
+  "<td><b>{unbroken(answer.value)}</b><i>{answer.letters}</i>{answer.working.map(line => small(line))}</td>"
 }
 
 fn blank_cell() -> Html { "<td class='blank'></td>" }
 
 fn heading(text: Text) -> Html { "<th>{text}</th>" }
 
-fn paragraph(text: Text) -> Html { "<p>{text}</p>" }
+fn paragraph(text: Text) -> Html { "<p>{unbroken(text)}</p>" }
 
-fn small(text: Str) -> Html { "<small>{text}</small>" }
+fn small(text: Str) -> Html { "<small>{unbroken(text)}</small>" }
+
+fn unbroken(text: Str) -> List<Html> { runs.split(text).map(marked_up) }
+
+fn marked_up(run: Run) -> Html {
+  if run.is_sum { "<span class=\"sum\">{run.text}</span>" } else { "{run.text}" }
+}
 
 // The answer table, to paste into a spreadsheet, which would take a leading + for a formula.
 pub fn table_text(solution: Solution) -> Text {

@@ -8,6 +8,7 @@
   th, td { padding: 1mm 2mm; border: 1px solid #b9bfc8; text-align: left; vertical-align: top }
   i { margin-left: 3mm }
   small { display: block; font-size: 8.5pt; font-weight: normal }
+  .sum { white-space: nowrap }
   .blank { width: 26%; height: 9mm }
 
   @media screen {

@@ -3,6 +3,7 @@ import extra/data_table
 import ../report/answers { Answer }
 import ../report/story
 import ../rules/solution { Solution }
+import ./unbroken { Unbroken }
 
 const column_fields: List<Text> = ["label", "before", "after", "change"]
 
@@ -33,18 +34,18 @@ pub view AnswerTable(solution: Solution, is_blank: Bool) {
           _ if is_blank => <span class="blank"></span>
           "before" => <Worked answer={row.before} class="before"/>
           "after" => <Worked answer={row.after} class="after"/>
-          else => <strong class="difference">{row.change}</strong>
+          else => <strong class="difference"><Unbroken text={row.change}/></strong>
         }
       }
     </data_table.Table>
-    for note in story.notes(solution) { <p class="note muted">{note}</p> }
+    for note in story.notes(solution) { <p class="note muted"><Unbroken text={note}/></p> }
   </section>
 }
 
 view Worked(answer: Answer, ...div) {
   <div ...>
-    <strong>{answer.value}</strong>
-    if not answer.letters.is_empty() { <span class="letters">{answer.letters}</span> }
-    for i, line in answer.working key i { <small>{line}</small> }
+    <strong><Unbroken text={answer.value}/></strong>
+    if not answer.letters.is_empty() { <wbr/><span class="letters">{answer.letters}</span> }
+    for i, line in answer.working key i { <small><Unbroken text={line}/></small> }
   </div>
 }

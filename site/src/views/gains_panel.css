@@ -35,3 +35,10 @@ dd { margin: 0; padding-inline-start: 0.9rem; text-align: end; font-variant-nume
 .share, .total { font-weight: 600 }
 .total { padding-top: 0.35rem; border-top: 1px solid var(--border) }
 dt.total { grid-column: span 2 }
+
+/* A phone may have no room for two long sums side by side. */
+@media (max-width: 32rem) {
+  dl div { display: flex; flex-wrap: wrap; justify-content: end }
+  dt { flex: 1 }
+  .share { min-width: 5.5rem }
+}

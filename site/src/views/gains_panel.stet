@@ -3,6 +3,7 @@ import ../report/story
 import ../rules/money { Money }
 import ../rules/outcome { Outcome, Share }
 import ../rules/solution { Solution }
+import ./unbroken { Unbroken }
 
 pub view GainsPanel(solution: Solution) {
   (free, outcome, kind) = (solution.free, solution.outcome, solution.sketch.policy.kind)
@@ -19,7 +20,7 @@ pub view GainsPanel(solution: Solution) {
         <span class="badge primary verdict">"Binding"</span>
       }
     </header>
-    <p class="story" role="status">{story.tell(solution)}</p>
+    <p class="story" role="status"><Unbroken text={story.tell(solution)}/></p>
     if span > 0 {
       <div class="bars" aria-hidden="true">
         <Bar label="Free" outcome={free} span={span}/>
@@ -34,14 +35,14 @@ pub view GainsPanel(solution: Solution) {
         <div class="row-{share.name}">
           <dt><span class="dot fill-{share.name}"></span>{share.label}</dt>
           <dd class="change">
-            if change != 0 { {solution.write_change(change)} }
+            if change != 0 { <Unbroken text={solution.write_change(change)}/> }
           </dd>
-          <dd class="share">{solution.write(outcome.of(share))}</dd>
+          <dd class="share"><Unbroken text={solution.write(outcome.of(share))}/></dd>
         </div>
       }
       <div>
         <dt class="total">"Free market's total"</dt>
-        <dd class="total">{solution.write(free.total())}</dd>
+        <dd class="total"><Unbroken text={solution.write(free.total())}/></dd>
       </div>
     </dl>
     <button class="link" on.click={Window.scroll_to("answers")}>"See the working ↓"</button>
