@@ -73,10 +73,15 @@ fn price_row(solution: Solution, label: Str, price_of: fn(Trade) -> Price) -> Ro
   Row { label, before: answers[0], after: answers[1], change }
 }
 
+// A limit that doesn't bind has this row too, or its absence would give that answer away.
 fn excess_row(solution: Solution) -> Row? {
-  (wished, traded) = (try solution.wished_quantity(), solution.outcome.trade.quantity)
+  if solution.sketch.policy.kind is not :ceiling | :floor { return none }
+  traded = solution.outcome.trade.quantity
+  wished = solution.wished_quantity() else traded
   is_ceiling = solution.sketch.policy.kind == :ceiling
-  working = if is_ceiling {
+  working = if solution.is_slack() {
+    "The limit doesn't set the price"
+  } else if is_ceiling {
     "{wished} wanted − {traded} offered"
   } else {
     "{wished} offered − {traded} wanted"

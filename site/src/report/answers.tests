@@ -1,3 +1,4 @@
+import ../rules/policy { Kind }
 import ../rules/samples { AnySketch, demand, supply, textbook }
 import ../rules/sketch { Sketch }
 import ../rules/tidy
@@ -19,12 +20,20 @@ test "a subsidy's cost is taken off the total" {
   expect after(sketch, "Total") == Answer { value: "$375", working: ["$360 + $180 − $180 + $15"] }
 }
 
-test "only a price limit that binds has a row for its excess" {
+test "every price limit has a row for its excess, which is 0 if it doesn't bind" {
   expect after(textbook(:ceiling, 500), "Shortage")
     == Answer { value: "45", working: ["65 wanted − 20 offered"] }
   expect after(textbook(:floor, 1000), "Unsold units")
     == Answer { value: "30", working: ["70 offered − 40 wanted"] }
-  expect after(textbook(:ceiling, 900), "Shortage") is none
+  expect after(textbook(:ceiling, 900), "Shortage")?.value == "0"
+  expect after(textbook(:floor, 500), "Unsold units")?.value == "0"
+  amount = each(30, 60, 900)
+  for kind in Kind.all {
+    sketch = textbook(kind, amount)
+    expect (after(sketch, "Shortage") is not none) == (kind == :ceiling)
+    expect (after(sketch, "Unsold units") is not none) == (kind == :floor)
+  }
+
   expect headings(textbook(:ceiling, 900).solve())[2] == "With a price ceiling of $9 (not binding)"
 }
 
