@@ -56,7 +56,7 @@ view Page() {
         <GainsPanel solution={workspace.solution}/>
         <TidyPanel/>
       </aside>
-      <AnswerTable solution={workspace.solution} is_blank={@look.is_question}/>
+      <AnswerTable solution={workspace.solution} is_question={@look.is_question}/>
     </main>
     <tooltips.Tooltips/>
     <toasts.ToastList/>

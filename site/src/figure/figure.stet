@@ -35,7 +35,7 @@ pub fn draw(solution: Solution, look: Look) -> List<Mark> {
 fn policy_and_letters(solution: Solution, look: Look, names: [Bounds]) -> List<Mark> {
   (market, cells) = (solution.market, lettering.cells(solution))
   kept_clear = names + cells.map(cell => letters.bounds_at(letters.center_of(cell, market)))
-  var policy = policy_marks.draw(solution, look.colors, kept_clear)
+  var policy = policy_marks.draw(solution, look.is_question, look.colors, kept_clear)
   if not look.is_question {
     policy.append(policy_marks.excess(solution, look.colors, kept_clear + bounds_of_labels(policy)))
   }

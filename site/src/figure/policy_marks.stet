@@ -5,10 +5,10 @@ import ./marks { Bounds, Label, Mark, Outline, Point, line, text_width }
 import ./palette { Palette }
 
 // `taken` has the things that a tag mustn't cover.
-pub fn draw(solution: Solution, colors: Palette, taken: [Bounds]) -> List<Mark> {
+pub fn draw(solution: Solution, is_question: Bool, colors: Palette, taken: [Bounds]) -> List<Mark> {
   kind = solution.sketch.policy.kind
   if kind == :free { return [] }
-  is_slack = solution.is_slack()
+  is_slack = solution.is_shown_slack(is_question)
   color = palette.policy_color(colors, is_slack)
   (from, to) = ends(solution)
   bar = Outline {

@@ -15,9 +15,9 @@ pub data Row { label: Text, term: Text = "", before: Answer, after: Answer, chan
 pub Row is fields.Fields
 
 // A free market's table has only the first two columns.
-pub fn headings(solution: Solution) -> List<Text> {
+pub fn headings(solution: Solution, is_question: Bool = false) -> List<Text> {
   if solution.sketch.policy.kind == :free { return ["Measure", "Free market"] }
-  remark = if solution.is_slack() { " (not binding)" } else { "" }
+  remark = if solution.is_shown_slack(is_question) { " (not binding)" } else { "" }
   ["Measure", "Free market", "With a {story.policy_phrase(solution)}{remark}", "Change"]
 }
 

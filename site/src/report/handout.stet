@@ -26,9 +26,9 @@ pub fn document(solution: Solution, colors: Palette) -> Html {
 }
 
 fn sheet(solution: Solution, look: Look) -> Html {
-  headings = answers.headings(solution)
+  headings = answers.headings(solution, is_question: look.is_question)
   rows = answers.rows(solution).map(row => table_row(row, headings.size, look.is_question))
-  var remarks = story.notes(solution)
+  var remarks = story.notes(solution, is_question: look.is_question)
   if not look.is_question { remarks.insert(0, story.tell(solution)) }
   """
     <section>

@@ -62,16 +62,17 @@ fn effect_on_prices(solution: Solution) -> Text {
 }
 
 // What someone has to know to get the same answers, when the figure alone doesn't say.
-pub fn notes(solution: Solution) -> List<Text> {
+pub fn notes(solution: Solution, is_question: Bool = false) -> List<Text> {
+  is_slack = solution.is_shown_slack(is_question)
   var found = List<Text>()
-  if solution.sketch.policy.kind.is_limit() and not solution.is_slack() {
+  if solution.sketch.policy.kind.is_limit() and not is_slack {
     found.push(
       "The units that still trade go to the buyers who value them most, "
         + "from the sellers whose costs are lowest."
     )
   }
 
-  if solution.sketch.policy.kind == :quota and not solution.is_slack() {
+  if solution.sketch.policy.kind == :quota and not is_slack {
     handing = if solution.sketch.policy.is_auctioned { "auctions" } else { "gives" }
     found.push("The government {handing} the quota's licenses to sellers.")
   }

@@ -43,6 +43,9 @@ pub fn Solution.is_slack(self) -> Bool {
   @sketch.policy.is_slack(@market)
 }
 
+// That's one of the answers, so a question shows every limit as if it binds.
+pub fn Solution.is_shown_slack(self, is_question: Bool) -> Bool { @is_slack() and not is_question }
+
 pub fn Solution.shapes(self, share: Share) -> List<Shape> {
   claim never panics
   claim result.sum(shape => shape.double_area()) == 2 * @outcome.of(share).abs()

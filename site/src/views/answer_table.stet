@@ -7,8 +7,8 @@ import ./unbroken { Unbroken }
 
 const column_fields: List<Text> = ["label", "before", "after", "change"]
 
-fn columns(solution: Solution) -> List<data_table.Column> {
-  headings = answers.headings(solution)
+fn columns(solution: Solution, is_question: Bool) -> List<data_table.Column> {
+  headings = answers.headings(solution, is_question: is_question)
   List.filled_by(
     headings.size,
     i => data_table.column(
@@ -21,9 +21,9 @@ fn columns(solution: Solution) -> List<data_table.Column> {
   )
 }
 
-pub view AnswerTable(solution: Solution, is_blank: Bool) {
-  live heading = if is_blank { "Your answers" } else { "Worked answers" }
-  live table = data_table.table(answers.rows(solution), row => row.label, columns(solution))
+pub view AnswerTable(solution: Solution, is_question: Bool) {
+  live heading = if is_question { "Your answers" } else { "Worked answers" }
+  live table = data_table.table(answers.rows(solution), row => row.label, columns(solution, is_question))
 
   <section id="answers" class="panel answers">
     <h2>{@heading}</h2>
@@ -31,14 +31,14 @@ pub view AnswerTable(solution: Solution, is_blank: Bool) {
       view cell(row, field) {
         match field {
           "label" => <div><strong>{row.label}</strong><small>{row.term}</small></div>
-          _ if is_blank => <span class="blank"></span>
+          _ if is_question => <span class="blank"></span>
           "before" => <Worked answer={row.before} class="before"/>
           "after" => <Worked answer={row.after} class="after"/>
           else => <strong class="difference"><Unbroken text={row.change}/></strong>
         }
       }
     </data_table.Table>
-    for note in story.notes(solution) { <p class="note muted"><Unbroken text={note}/></p> }
+    for note in story.notes(solution, is_question: is_question) { <p class="note muted"><Unbroken text={note}/></p> }
   </section>
 }
 

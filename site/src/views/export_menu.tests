@@ -1,5 +1,7 @@
 import test_tabs { BrowserTab, TestFile, becomes_true, css, open_tab }
 import extra/data_table/clipboard_text
+import ../rules/policy { Kind }
+import ../rules/samples { textbook }
 import ./png_reader { Bitmap, Color }
 import ./steps { legend, policy_tag }
 
@@ -175,6 +177,38 @@ test "the handout has its answers on the second sheet only" {
   ] {
     expect key.contains(answer) and not question.contains(answer)
   }
+}
+
+test "a limit that doesn't bind is labeled on the key alone, on the screen and when it's saved" {
+  (kind, amount, tag, heading, fourth_row) = each(
+    (Kind.ceiling, 1000, "Ceiling $10", "With a price ceiling of $10", "Shortage"),
+    (Kind.floor, 500, "Floor $5", "With a price floor of $5", "Unsold units"),
+    (Kind.quota, 60, "Quota 60 units", "With a quota of 60 units", "Buyers' gains"),
+  )
+
+  tab = open_tab("/#{link.write(textbook(kind, amount))}")
+  expect policy_tag(tab) == "{tag}: not binding" and legend(tab) == "$250 $125 $0 $0"
+  expect tab.texts(css("thead th"))[2] == "{heading} (not binding)"
+  expect tab.texts(css(".after strong"))[..4]
+    == ["50", "$8", "$8", if kind == :quota { "$250" } else { "0" }]
+  expect tab.attribute(css(".policy"), "stroke-dasharray") == "9 6"
+
+  // On a phone, each cell shows its heading from this attribute.
+  hidden_labels = css("[data-label*='binding']")
+  expect tab.count(hidden_labels) > 0
+
+  tab.click("Question")
+  expect policy_tag(tab) == tag and tab.texts(css("thead th"))[2] == heading
+  expect tab.attribute(css(".policy"), "stroke-dasharray") == "none"
+  expect tab.attribute(css(".policy"), "stroke") == "#5b34b8"
+  expect tab.texts(css("tbody strong"))[3] == fourth_row
+  expect tab.has_text(css(".note"), "value them most")
+  expect not tab.has_text(css(".drawing, .answers"), "binding") and tab.count(hidden_labels) == 0
+  expect tab.texts(css(".verdict")) == ["Not binding"]
+    and tab.has_text(css(".story"), "not binding")
+
+  file = download(tab, "Save the figure as SVG").text()
+  expect file.contains(">{tag}</text>") and not file.contains("binding")
 }
 
 test "a handout in black and white is hatched, on its key only" {
