@@ -77,6 +77,10 @@ pub fn notes(solution: Solution, is_question: Bool = false) -> List<Text> {
     found.push("The government {handing} the quota's licenses to sellers.")
   }
 
+  if takes_top_price(solution) {
+    found.push("Where the quota meets an upright piece of a curve, the price at the top is taken.")
+  }
+
   if not tidy.lands_on_whole_units(solution) {
     found.push(
       "Only whole units trade, so where lines cross partway through one, the quantity is "
@@ -95,6 +99,15 @@ pub fn notes(solution: Solution, is_question: Bool = false) -> List<Text> {
   }
 
   found
+}
+
+// A quota takes a price from supply only if its licenses are sold, and none if nothing is traded.
+fn takes_top_price(solution: Solution) -> Bool {
+  (market, policy) = (solution.market, solution.sketch.policy)
+  traded = solution.outcome.trade.quantity
+  if policy.kind != :quota or solution.is_slack() or traded == 0 { return false }
+  market.demand.is_upright_at(traded)
+    or (policy.is_auctioned and market.supply.is_upright_at(traded))
 }
 
 // Whether any answer depends on a unit that's past the end of a curve.

@@ -85,3 +85,16 @@ test "the paper's edge is noted once trade or an excess goes past the end of a c
   wide = textbook(:floor, 1400).with_curve(demand([(0, 16), (20, 0)]))
   expect is_noted(wide, "edge of the paper")
 }
+
+test "the top is noted just where a quota's price is on an upright piece" (generated: AnySketch) {
+  (drawn, is_auctioned) = (generated.sketch(), generated.is_auctioned)
+  for corner in drawn.demand.corners + drawn.supply.corners {
+    sketch = drawn.with_policy(:quota, drawn.axes.units_at(corner.column))
+    upright = [drawn.demand, drawn.supply].map(
+      curve => curve.corners.count(it => it.column == corner.column) > 1
+    )
+    sets_price = 0 < sketch.policy.amount < sketch.solve().free.trade.quantity
+    expect is_noted(sketch, "the top is taken")
+      == (sets_price and (upright[0] or (is_auctioned and upright[1])))
+  }
+}

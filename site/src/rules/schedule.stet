@@ -145,6 +145,10 @@ pub fn Schedule.passes_through(self, quantity: Units, price: Price) -> Bool {
     and is_in_order(@side, price, @at(quantity).start)
 }
 
+pub fn Schedule.is_upright_at(self, quantity: Units) -> Bool {
+  @at(quantity - 1).end != @at(quantity).start
+}
+
 // The curve goes through this point, and through none that's right above it.
 pub spec fn Schedule.is_highest_at(self, quantity: Units, price: Price) -> Bool {
   @passes_through(quantity, price) and every other: Price {

@@ -23,7 +23,8 @@ fn columns(solution: Solution, is_question: Bool) -> List<data_table.Column> {
 
 pub view AnswerTable(solution: Solution, is_question: Bool) {
   live heading = if is_question { "Your answers" } else { "Worked answers" }
-  live table = data_table.table(answers.rows(solution), row => row.label, columns(solution, is_question))
+  live table =
+    data_table.table(answers.rows(solution), row => row.label, columns(solution, is_question))
 
   <section id="answers" class="panel answers">
     <h2>{@heading}</h2>
@@ -38,7 +39,9 @@ pub view AnswerTable(solution: Solution, is_question: Bool) {
         }
       }
     </data_table.Table>
-    for note in story.notes(solution, is_question: is_question) { <p class="note muted"><Unbroken text={note}/></p> }
+    for note in story.notes(solution, is_question: is_question) {
+      <p class="note muted"><Unbroken text={note}/></p>
+    }
   </section>
 }
 

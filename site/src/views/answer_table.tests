@@ -2,7 +2,7 @@ import test_tabs { css, open_tab }
 import ../rules/link
 import ../rules/policy { Kind }
 import ../rules/samples { long_sums }
-import ./steps { enter }
+import ./steps { enter, legend }
 
 with test_tabs
 
@@ -36,6 +36,27 @@ test "the table's columns and notes follow the policy" {
   tab.click("Ceiling")
   expect tab.texts(css("thead th"))[2] == "With a price ceiling of $6"
   expect tab.texts(css(".after strong")).join(" ") == "30 $6 $6 30 $277.50 $45 $0 $60 $382.50"
+}
+
+test "both sheets say when a quota takes the top of an upright piece" {
+  (quota, is_sold, prices, amounts, notes) = each(
+    ("5", false, "$85 $85", "$0 $335 $0 $165", 1),
+    ("6", false, "$65 $65", "$100 $270 $0 $130", 0),
+    ("4", false, "$85 $85", "$0 $280 $0 $220", 0),
+    ("4", true, "$85 $30", "$0 $60 $220 $220", 1),
+  )
+
+  tab = open_tab("/")
+  tab.click("Examples")
+  tab.click("Concert tickets, step by step")
+  tab.click("Quota")
+  enter(tab, "Most units allowed", quota)
+  if is_sold { tab.click("The government sells the licenses") }
+  expect tab.texts(css(".after strong"))[1..3].join(" ") == prices and legend(tab) == amounts
+  for sheet in ["Answer key", "Question"] {
+    tab.click(sheet)
+    expect tab.count(css(".note"), showing: "the top is taken") == notes
+  }
 }
 
 test "an answer's fraction of a cent stays on its line, on narrow paper" {
