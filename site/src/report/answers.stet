@@ -132,19 +132,15 @@ fn area_answer(solution: Solution, amount: Money, shapes: [Shape], cells: [Cell]
 // Uses the formula for a rectangle, a triangle or a trapezoid, whichever is the simplest that fits.
 fn work_out(solution: Solution, shape: Shape) -> Text {
   (width, left, right) = (shape.width(), shape.left_side(), shape.right_side())
-  (top, bottom) = if left >= right {
-    (shape.top.left, shape.bottom.left)
-  } else {
-    (shape.top.right, shape.bottom.right)
-  }
-
-  height = "({solution.write(top)} − {solution.write(bottom)})"
+  left_height = "({solution.write(shape.top.left)} − {solution.write(shape.bottom.left)})"
+  right_height = "({solution.write(shape.top.right)} − {solution.write(shape.bottom.right)})"
+  height = if left >= right { left_height } else { right_height }
   formula = if left == right {
     "{width} × {height}"
   } else if left == 0 or right == 0 {
     "½ × {width} × {height}"
   } else {
-    "½ × {width} × ({solution.write(left)} + {solution.write(right)})"
+    "½ × {width} × ({left_height} + {right_height})"
   }
 
   "{formula} = {solution.write(shape.double_area() / 2)}"

@@ -86,8 +86,11 @@ fn read_digits(text: Str, digits: Str) -> Int {
 fn redo(line: Str) -> Money {
   (formula, stated) = (line.cut(':').1 else "").cut('=')
   (factors, bracket) = formula.cut('(')
-  [first, sign, second] = (bracket else "").words().list() else panic("a bracket has two terms")
-  height = read_money(first) + read_money(second) * (if sign == "+" { 1 } else { -1 })
+  height = (bracket else "").split('+').list().sum(side => {
+    [top, "−", bottom] = side.words().list() else panic("a height is one price less another")
+    read_money(top) - read_money(bottom)
+  })
+
   area = read_money(stated else "")
   expect read_digits(factors, "0123456789") * height
     == area * (if factors.contains("½") { 2 } else { 1 })

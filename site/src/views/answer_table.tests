@@ -15,9 +15,11 @@ test "the table gives each answer, its letters and its working" {
   expect tab.texts(css(".difference")).join(" ") == "−20 +$4 −$2 −$160 −$80 +$180 +$60 $0"
   expect tab.texts(css(".before .letters")) == ["A + B + E", "C + D + F"]
   expect tab.texts(css(".after .letters")) == ["A", "D", "B + C", "E + F"]
+  expect tab.texts(css(".before small"))[1]
+    == "From 0 to 15: ½ × 15 × (($19 − $8) + ($15 − $8)) = $135"
   expect tab.texts(css(".after small")) == [
     "Units that are worth at least their cost + $6",
-    "From 0 to 15: ½ × 15 × ($7 + $3) = $75",
+    "From 0 to 15: ½ × 15 × (($19 − $12) + ($15 − $12)) = $75",
     "From 15 to 30: ½ × 15 × ($15 − $12) = $22.50",
     "From 0 to 30: ½ × 30 × ($6 − $3) = $45",
     "From 0 to 30: 30 × ($12 − $6) = $180",
