@@ -36,11 +36,46 @@ fn painted(path: Str, solution: Solution, share: Share, colors: Palette) -> Outl
 }
 
 pub fn legend(solution: Solution, colors: Palette) -> List<Mark> {
-  Share.all.flat_map(share => legend_entry(solution, share, colors))
+  has_overlap = gains_overlap(solution)
+  start = Point { x: 64.0, y: frame.height - if has_overlap { 68.0 } else { 56.0 } }
+  var entries = Share.all.flat_map(
+    share => legend_entry(solution, share, colors, start.plus(176.0 * F64(Int(share)), 0.0))
+  )
+  if has_overlap {
+    entries.append(overlap_entry(solution, colors, start.plus(0.0, 44.0)))
+  }
+
+  entries
 }
 
-fn legend_entry(solution: Solution, share: Share, colors: Palette) -> List<Mark> {
-  at = Point { x: 64.0 + 176.0 * F64(Int(share)), y: frame.height - 56.0 }
+// Buyers' and sellers' gains are both tallest at the price axis, so any overlap starts there.
+fn gains_overlap(solution: Solution) -> Bool {
+  [buyers, ..] = solution.shapes(:buyers) else return false
+  [sellers, ..] = solution.shapes(:sellers) else return false
+  min(buyers.top.left, sellers.top.left) > max(buyers.bottom.left, sellers.bottom.left)
+}
+
+// The overlap is always within a subsidy's cost, so its swatch has that hatching too.
+fn overlap_entry(solution: Solution, colors: Palette, at: Point) -> List<Mark> {
+  layers = [Share.buyers, Share.sellers, Share.government].map(share => Mark.outline(Outline {
+    ..painted(marks.box(at, 22.0, 20.0), solution, share, colors),
+    name: "overlap-swatch",
+    stroke: faint_ink,
+    width: 0.5,
+  }))
+
+  layers + [
+    Mark.label(Label {
+      name: "legend-name",
+      text: "Counts for both buyers and sellers, and in the subsidy's cost",
+      at: at.plus(30.0, 15.0),
+      anchor: "start",
+      color: faint_ink,
+    }),
+  ]
+}
+
+fn legend_entry(solution: Solution, share: Share, colors: Palette, at: Point) -> List<Mark> {
   swatch = painted(marks.box(at, 22.0, 36.0), solution, share, colors)
   amount = solution.write(solution.outcome.of(share))
   [

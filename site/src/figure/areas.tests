@@ -60,3 +60,41 @@ test "an area measures up when both its edges are rounded by half a hundredth, r
   apart = Sketch(demand([(0, 20), (20, 1)]), supply([(0, 0), (20, 11)]))
   expect_areas_to_measure_up(apart.with_policy(:subsidy, 1011).solve())
 }
+
+fn paints(drawn: [Mark], name: Str) -> List<(Text, F64)> {
+  var found = List<(Text, F64)>()
+  for mark in drawn {
+    if mark is :outline(it) and it.name.starts_with(name) { found.push(("{it.fill}", it.opacity)) }
+  }
+
+  found
+}
+
+// A shape's bottom and top at the start of one of its units.
+fn heights_at(shape: Shape, unit: Int) -> List<Int> {
+  [shape.bottom, shape.top].map(
+    it => it.left + (it.right - it.left) / shape.width() * (unit - shape.from)
+  )
+}
+
+fn do_overlap(a: Shape, b: Shape) -> Bool {
+  for unit in max(a.from, b.from)..min(a.to, b.to) {
+    (ours, theirs) = (heights_at(a, unit), heights_at(b, unit))
+    if max(ours[0], theirs[0]) < min(ours[1], theirs[1]) { return true }
+  }
+
+  false
+}
+
+test "the legend shows the blend just when buyers' and sellers' shading overlap" (
+  generated: AnySketch,
+  colors: Palette,
+) {
+  for kind in [generated.kind, :subsidy] {
+    solution = AnySketch { ..generated, kind }.sketch().solve()
+    is_blended =
+      solution.shapes(:buyers).any(a => solution.shapes(:sellers).any(b => do_overlap(a, b)))
+    expect paints(legend(solution, colors), "overlap-swatch")
+      == paints(shaded(solution, colors), "area")[..if is_blended { 3 } else { 0 }]
+  }
+}

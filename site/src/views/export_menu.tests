@@ -163,6 +163,17 @@ test "a PNG in black and white tells its areas apart by their hatching" {
   expect has_color(picture, in_lost, 0x000000, percent: 38)
 }
 
+test "a subsidy's key explains the shading that both sides share, and a tax's doesn't" {
+  (kind, amounts) = each((Kind.subsidy, "$490 $245 −$420 $60"), (Kind.tax, "$90 $45 $180 $60"))
+  tab = open_tab("/#{link.write(textbook(kind, 600))}")
+  tab.click(each("Answer key", "Black and white"))
+  entry = "Counts for both buyers and sellers"
+  expect legend(tab) == amounts and tab.has_text(css(".legend-name"), entry) == (kind == :subsidy)
+  expect download(tab, "Save the figure as SVG").text().contains(entry) == (kind == :subsidy)
+  tab.click("Question")
+  expect not tab.has_text(css(".picture text"), entry)
+}
+
 test "the handout has its answers on the second sheet only" {
   sheets = download(open_tab("/"), "Save the question and its key").text()
   [_, question, key] = sheets.split_text("<section>").list() else panic("there are two sheets")
