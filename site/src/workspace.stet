@@ -11,7 +11,7 @@ live saved = storage.slot("sketch", examples.coffee(), on.outside_change: forget
 
 // The sketches that links and examples have replaced, newest first. Undo lasts only as long as its
 // tab, and so can't be counted on to bring one back.
-live saved_earlier = storage.slot("earlier", List<Sketch>())
+live saved_earlier = storage.slot("earlier", List<Sketch>(), on.outside_change: follow_forgetting())
 pub live earlier = @saved_earlier.value
 
 const max_earlier = 20
@@ -55,6 +55,20 @@ pub fn open(next: Sketch) {
   }
 
   change(next)
+}
+
+// The history goes too, since Undo or Redo would bring those sketches back.
+pub fn forget_earlier() {
+  @saved_earlier.set([])
+
+  // A slot sets aside any text that it couldn't read in full.
+  for key in ["earlier.unread", "earlier.replaced"] { _ = Storage.set(:local, key, none) }
+  forget_history()
+}
+
+// Nothing but forgetting empties the list.
+fn follow_forgetting() {
+  if @saved_earlier.value.is_empty() { forget_history() }
 }
 
 // A run of changes to the wording, such as each key of a title, is one step.

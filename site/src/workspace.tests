@@ -1,6 +1,7 @@
+import json
 import test_tabs { BrowserTab, css, open_tab }
 import ./rules/samples { textbook }
-import ./views/steps { legend, opening_legend, policy_tag }
+import ./views/steps { enter, legend, opening_legend, policy_tag }
 
 with test_tabs
 
@@ -139,4 +140,66 @@ test "an earlier sketch with a long title fits a phone's menu" {
   reopen(tab, "Rent control")
   tab.click("Examples")
   expect tab.bounding_box(css(".earlier button")).width <= 360.0
+}
+
+fn forget(tab: BrowserTab) {
+  tab.click("Examples")
+  tab.click("Forget these sketches")
+}
+
+fn listed(tab: BrowserTab) -> List<Text> {
+  tab.click("Examples")
+  items = tab.texts(css("[role=menuitem]"))
+  tab.press("escape")
+  items[examples.all().size..]
+}
+
+test "forgotten sketches are gone from every tab, for good, and the open one stays" {
+  tabs = [open_tab("/"), open_tab("/")]
+  enter(tabs[0], "Tax per unit", "3")
+  reopen(tabs[0], "Rent control")
+  tabs[0].click("Floor")
+  tabs[0].click("Undo")
+  expect listed(tabs[1]) == ["The market for coffee (tax of $3)", "Forget these sketches"]
+
+  forget(tabs[each(0, 1)])
+  for tab in tabs { expect tab.is_disabled("Undo") and tab.is_disabled("Redo") }
+  for is_reloaded in [false, true] {
+    for tab in tabs {
+      if is_reloaded { tab.reload() }
+      expect listed(tab) == []
+      expect tab.texts(css(".title")) == ["Rent control"] and policy_tag(tab) == "Ceiling $800"
+    }
+  }
+
+  tabs[1].click("Free")
+  reopen(tabs[1], "A minimum wage")
+  expect listed(tabs[0]) == ["Rent control (free market)", "Forget these sketches"]
+  expect tabs[1].is_enabled("Undo")
+}
+
+test "no copy of a forgotten sketch is left in storage, even from a damaged list" {
+  tab = open_tab("/")
+  tab.store(:local, "earlier", `[{"title":"An exam on coffee"`)
+  tab.click("Quota")
+  reopen(tab, "Rent control")
+  expect tab.stored_keys(:local).count(key => (tab.stored(:local, key) else "").contains("coffee"))
+    == 2
+  forget(tab)
+  for key in tab.stored_keys(:local) {
+    expect not (tab.stored(:local, key) else "").contains("coffee")
+  }
+}
+
+test "a full list can be forgotten on a short screen" {
+  set_time_limit(120s)
+  tab = open_tab("/")
+  tab.resize(1366, 600)
+  tab.store(:local, "earlier", json.encode(List.filled_by(20, units => textbook(:quota, units))))
+  tab.click("Examples")
+  tab.press("end")
+  item = tab.bounding_box("Forget these sketches")
+  expect 0.0 <= item.y and item.y + item.height <= 600.0
+  tab.press("enter")
+  expect listed(tab) == []
 }

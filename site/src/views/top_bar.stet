@@ -51,6 +51,9 @@ view ExamplesMenu() {
           <menus.MenuItem on.click={workspace.open(sketch)}>{describe(sketch)}</menus.MenuItem>
         }
       </div>
+      <menus.MenuItem on.click={workspace.forget_earlier()}>
+        <Icon name={icons.trash_2}/>"Forget these sketches"
+      </menus.MenuItem>
     }
   </menus.Menu>
 }
