@@ -50,6 +50,11 @@ main:has(.row-lost:hover) .area:not(.lost) {
   opacity: 0.12;
 }
 
+/* Messages keep to the left, since the controls are on the right. */
+@media screen and (width > 58rem) {
+  .toasts { --toasts-inset: auto auto 1rem 1rem }
+}
+
 @media screen and (max-width: 58rem) {
   .desk { padding-inline: 0.6rem }
   main { grid-template-columns: minmax(0, 1fr) }

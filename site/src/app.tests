@@ -1,4 +1,5 @@
 import test_tabs { css, open_tab }
+import ./rules/examples
 import ./rules/grid { Axes }
 import ./rules/link
 import ./rules/samples { demand, supply, textbook }
@@ -181,6 +182,20 @@ test "the page fits a phone, even with the longest numbers" {
   tab.press_in("Supply corner at 160 units, $2,000", "right")
   tab.click("Subsidy")
   expect not tab.overflows_horizontally(css("html"))
+}
+
+test "messages about a link keep clear of the readiness panel and the controls" {
+  set_time_limit(120s)
+  tab = open_tab("/#{link.write(examples.coffee().with_amount(500))}")
+  tab.resize(each(1366, 1024, 1920), 800)
+  tab.click("Export")
+  tab.click("Copy a link to this sketch")
+  tab.focus("Demand corner at 15 units, $15")
+  messages = tab.bounding_boxes(css(".toast"))
+  expect messages.size == 2
+  for control in tab.bounding_boxes(css("aside, header button, main :is(button, input), .corner")) {
+    expect not messages.any(message => message.overlaps(control))
+  }
 }
 
 test "curves that never meet get a helpful sentence, under every policy" {
