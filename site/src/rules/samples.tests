@@ -87,7 +87,8 @@ pub fn stepped(kind: Kind, amount: Int) -> Sketch {
 // These curves give sums such as +$21,746.66¹⁶/₁₉.
 pub fn long_sums(kind: Kind, amount: Int) -> Sketch {
   axes = Axes { quantity: :to_200, price: :to_2000 }
-  Sketch(demand([(0, 20), (19, 0)]), supply([(0, 4), (17, 20)]), axes: axes).with_policy(kind, amount)
+  Sketch(demand([(0, 20), (19, 0)]), supply([(0, 4), (17, 20)]), axes: axes)
+    .with_policy(kind, amount)
 }
 
 pub fn textbook_market() -> Market { textbook(:free, 0).market() }
