@@ -167,3 +167,42 @@ test "a letter leaves room for the whole of a name, whose own letters are wide" 
   scarce = Sketch(demand([(0, 20), (0, 0)]), supply([(2, 0), (2, 20)]), axes: axes)
   expect_nothing_covered(scarce.with_policy(:subsidy, 15))
 }
+
+// Walks along each curve, in steps of less than a pixel.
+fn expect_tag_off_curves(sketch: Sketch, is_question: Bool) {
+  outlines = draw(sketch.solve(), Look { is_question })
+    .filter_map(mark => if mark is :outline(outline) { some(outline) } else { none })
+  tag = points_of(outlines.first_where(it => it.name == "tag")?.path else return)
+  box = Patch { from: tag[0].plus(-1.5, -1.5), to: tag[2].plus(1.5, 1.5) }
+  for curve in outlines.filter(it => it.name == "curve") {
+    points = points_of(curve.path)
+    for i in 1..points.size {
+      spots = List.filled_by(801, step => points[i - 1].toward(points[i], F64(step) / 800.0))
+      expect spots.all(spot => are_apart(box, Patch { from: spot, to: spot }))
+    }
+  }
+}
+
+test "a policy's tag keeps off the curves, on both sheets" (generated: AnySketch) {
+  expect_tag_off_curves(generated.sketch(), each(true, false))
+}
+
+test "a $10 ceiling's tag is clear of supply, and still beside its line" {
+  sketch = textbook(:ceiling, 1000)
+  expect_tag_off_curves(sketch, each(true, false))
+  tag = labels(sketch).first_where(it => it.name == "policy-name") else panic("it has a tag")
+
+  // The gap between the tag and the line is less than a square.
+  expect (tag.at.y - 5.0 - place(0, 10).y).abs() - 12.0 < 21.0
+}
+
+test "a tag that's already clear of the curves stays where its policy puts it" {
+  expect points_of(paths(textbook(:tax, 600), "tag")[0])[0] == place(30, 12).plus(10.0, -32.0)
+}
+
+test "a tag that leaves a curve doesn't land on the bracket for what's unsold" {
+  sketch = textbook(:floor, 1300)
+  expect_tag_off_curves(sketch, false)
+  (tag, bracket) = (points_of(paths(sketch, "tag")[0]), points_of(paths(sketch, "excess")[0]))
+  expect are_apart(Patch { from: tag[0], to: tag[2] }, Patch { from: bracket[1], to: bracket[3] })
+}

@@ -53,6 +53,18 @@ pub fn Bounds.is_clear_of(self, taken: [Bounds]) -> Bool {
   )
 }
 
+// A straight piece of a line.
+pub data Segment { from: Point, to: Point }
+
+// They're apart if the segment is all to one side of the box, or the box is all to one side of it.
+pub fn Bounds.touches(self, segment: Segment) -> Bool {
+  Segment { from, to } = segment
+  (across, down) = (to.x - from.x, to.y - from.y)
+  around = Bounds { middle: from.halfway_to(to), width: across.abs(), height: down.abs() }
+  offset = across * (@middle.y - from.y) - down * (@middle.x - from.x)
+  not @is_clear_of([around]) and 2.0 * offset.abs() <= across.abs() * @height + down.abs() * @width
+}
+
 // This includes a margin round the words.
 pub fn Label.bounds(self) -> Bounds {
   width = text_width(@text, size: @size)
