@@ -1,5 +1,6 @@
 // The worked answer table, as text. Each line of working is the area of one shape in the figure.
 import fields
+import ../rules/blanks { Measure }
 import ../rules/lettering { Cell }
 import ../rules/market { Trade }
 import ../rules/money { Money, Price }
@@ -10,7 +11,14 @@ import ./story
 
 pub data Answer { value: Text, letters: Text = "", working: List<Text> = [] }
 
-pub data Row { label: Text, term: Text = "", before: Answer, after: Answer, change: Text }
+pub data Row {
+  measure: Measure,
+  label: Text,
+  term: Text = "",
+  before: Answer,
+  after: Answer,
+  change: Text,
+}
 
 pub Row is fields.Fields
 
@@ -23,21 +31,20 @@ pub fn headings(solution: Solution, is_question: Bool = false) -> List<Text> {
 
 pub fn rows(solution: Solution) -> List<Row> {
   cells = lettering.cells(solution)
-  var all: List<Row> = [
-    quantity_row(solution),
-    price_row(solution, "Price buyers pay", trade => trade.buyers_pay),
-    price_row(solution, "Price sellers keep", trade => trade.sellers_get),
-  ]
-
-  if excess_row(solution) is some(row) { all.push(row) }
-  for share in Share.all { all.push(share_row(solution, share, cells)) }
-  all.push(total_row(solution))
-  all
+  blanks.measures(solution.sketch.policy.kind).map(measure => match measure {
+    :quantity => quantity_row(solution)
+    :buyers_pay => price_row(solution, measure, "Price buyers pay", trade => trade.buyers_pay)
+    :sellers_get => price_row(solution, measure, "Price sellers keep", trade => trade.sellers_get)
+    :excess => excess_row(solution)
+    :buyers | :sellers | :government | :lost => share_row(solution, measure, cells)
+    :total => total_row(solution)
+  })
 }
 
 fn quantity_row(solution: Solution) -> Row {
   (before, after) = (solution.free.trade.quantity, solution.outcome.trade.quantity)
   Row {
+    measure: :quantity,
     label: "Quantity traded",
     before: Answer { value: "{before}", working: ["Units that are worth at least their cost"] },
     after: Answer { value: "{after}", working: [reason_for_quantity(solution)] },
@@ -62,7 +69,12 @@ fn signed(number: Int) -> Text {
 }
 
 // There's no price where nothing is sold.
-fn price_row(solution: Solution, label: Str, price_of: fn(Trade) -> Price) -> Row {
+fn price_row(
+  solution: Solution,
+  measure: Measure,
+  label: Str,
+  price_of: fn(Trade) -> Price,
+) -> Row {
   (before, after) = (solution.free.trade, solution.outcome.trade)
   answers = [before, after].map(trade => Answer {
     value: if trade.quantity == 0 { "No sales" } else { solution.write(price_of(trade)) },
@@ -70,12 +82,11 @@ fn price_row(solution: Solution, label: Str, price_of: fn(Trade) -> Price) -> Ro
 
   has_both = before.quantity > 0 and after.quantity > 0
   change = if has_both { solution.write_change(price_of(after) - price_of(before)) } else { "" }
-  Row { label, before: answers[0], after: answers[1], change }
+  Row { measure, label, before: answers[0], after: answers[1], change }
 }
 
 // A limit that doesn't bind has this row too, or its absence would give that answer away.
-fn excess_row(solution: Solution) -> Row? {
-  if solution.sketch.policy.kind is not :ceiling | :floor { return none }
+fn excess_row(solution: Solution) -> Row {
   traded = solution.outcome.trade.quantity
   wished = solution.wished_quantity() else traded
   is_ceiling = solution.sketch.policy.kind == :ceiling
@@ -88,6 +99,7 @@ fn excess_row(solution: Solution) -> Row? {
   }
 
   Row {
+    measure: :excess,
     label: if is_ceiling { "Shortage" } else { "Unsold units" },
     before: Answer { value: "0" },
     after: Answer { value: "{wished - traded}", working: [working] },
@@ -95,9 +107,11 @@ fn excess_row(solution: Solution) -> Row? {
   }
 }
 
-fn share_row(solution: Solution, share: Share, cells: [Cell]) -> Row {
+fn share_row(solution: Solution, measure: Measure, cells: [Cell]) -> Row {
+  share = measure.share else panic("an area's row has a share")
   (before, after) = (solution.free.of(share), solution.outcome.of(share))
   Row {
+    measure,
     label: share.label,
     term: share.term,
     before: area_answer(
@@ -148,6 +162,7 @@ fn work_out(solution: Solution, shape: Shape) -> Text {
 
 fn total_row(solution: Solution) -> Row {
   Row {
+    measure: :total,
     label: "Total",
     before: total_answer(solution, solution.free),
     after: total_answer(solution, solution.outcome),
