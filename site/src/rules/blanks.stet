@@ -1,4 +1,5 @@
 // The blanks of the answer table, and what goes in each.
+import json { Json }
 import ./outcome { Outcome, Share }
 import ./policy { Kind }
 import ./solution { Solution }
@@ -19,6 +20,8 @@ pub table Measure | share: Share? {
 pub type Column = free | policy | change
 
 pub data Blank { column: Column, measure: Measure }
+
+pub Blank is Json
 
 // A number is in units or in ticks, as its row is.
 pub type Value = number(Int) | no_sales | empty

@@ -1,5 +1,7 @@
 // Short ways for tests to write curves and markets, and to generate them.
 import ./curve { Curve, Side, max_corners }
+import ./exam { Exam }
+import ./examples
 import ./grid { Axes, Corner, Gridline, Units, squares }
 import ./market { Market, Trade }
 import ./money { Cents, from_cents }
@@ -111,3 +113,18 @@ pub fn AnySketch.sketch(self) -> Sketch {
   free = Sketch(@demand.curve(:demand), @supply.curve(:supply), axes: @axes)
   free.with_policy(@kind, @kind.max_amount(@axes) * @reach / 255).with_auction(@is_auctioned)
 }
+
+pub fn example(title: Str) -> Sketch {
+  examples.all().first_where(it => it.wording.title.contains(title)) else panic("no such example")
+}
+
+// It's ready, but 100 units would trade in any version of it.
+pub fn level() -> Sketch { Sketch(demand([(0, 10), (20, 10)]), supply([(0, 10), (20, 10)])) }
+
+pub fn exam_of(sketches: [Sketch]) -> Exam {
+  var built = Exam()
+  for sketch in sketches { built.add(sketch) catch _ { panic("that can't go in an exam") } }
+  built
+}
+
+pub fn three_questions() -> Exam { exam_of([example("coffee"), example("Rent"), example("bread")]) }

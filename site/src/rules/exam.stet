@@ -1,0 +1,75 @@
+// An exam, as the teacher has set it.
+import json { Json }
+import ./question { Question, Refusal }
+import ./sketch { Sketch }
+import ./tidy { is_tidy }
+
+pub const max_questions = 10
+
+pub type VersionCount = Int where 1 <= it <= 3
+
+pub type Exam {
+  pub readonly title: Text,
+  pub readonly questions: List<Question>,
+  pub readonly version_count: VersionCount,
+}
+  claim @questions.size <= max_questions
+  // allow(slow-guard): there are at most ten questions.
+  claim every later in 0..@questions.size {
+    every earlier in 0..later { @questions[earlier].id != @questions[later].id }
+  }
+
+pub Exam is Json
+
+pub fn Exam.new() -> Exam { Exam { title: "", questions: [], version_count: 1 } }
+
+pub fn Exam.marks(self) -> Int { @questions.sum(question => question.marks()) }
+
+pub fn Exam.position_of(self, id: Int) -> Size? { @questions.find_where(it => it.id == id) }
+
+pub fn Exam.retitle(edit self, title: Str) { @title = title }
+
+pub fn Exam.set_version_count(edit self, count: VersionCount) { @version_count = count }
+
+// Copies a sketch as the next question.
+pub fn Exam.add(edit self, sketch: Sketch) {
+  spec before = old @questions
+  claim succeeds == (before.size < 10 and is_tidy(sketch.solve()))
+  claim if fails { identical(self, old self) }
+  claim if succeeds {
+    @questions.size == before.size + 1
+      and identical(@questions[..before.size], before[..])
+      and @questions[before.size].sketch == sketch
+  }
+
+  if @questions.size >= max_questions { fail Refusal.exam_is_full }
+  var id = 0
+  while @questions.any(it => it.id == id) { id += 1 }
+  @questions.push(Question(id, sketch))
+}
+
+// Puts a question in place of the one that has its id.
+pub fn Exam.update(edit self, question: Question) {
+  claim @questions.size == old @questions.size
+  claim every i, before in old @questions {
+    identical(@questions[i], if before.id == question.id { question } else { before })
+  }
+
+  if @position_of(question.id) is some(at) { @questions[at] = question }
+}
+
+pub fn Exam.remove(edit self, id: Int) {
+  claim identical(@questions, (old @questions).filter(it => it.id != id))
+
+  @questions.retain(it => it.id != id)
+}
+
+// `to` is how many questions are then ahead of it.
+pub fn Exam.move(edit self, id: Int, to: Size) {
+  claim is_permutation(@questions, old @questions)
+
+  from = @position_of(id) else return
+  if to >= @questions.size { return }
+  moved = @questions.remove(from)
+  @questions.insert(to, moved)
+}

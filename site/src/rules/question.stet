@@ -1,0 +1,97 @@
+// One question of an exam: a figure, and the marks for each blank of its table that's asked.
+import json { Json }
+import ./blanks { Blank, Column, Measure }
+import ./sketch { Sketch }
+import ./solution { Solution }
+import ./tidy { Readiness, is_tidy }
+
+pub type Marks = Int where 1 <= it <= 9
+
+pub data Part { blank: Blank, marks: Marks }
+
+pub type Refusal = not_ready(Readiness) | exam_is_full | no_answer | only_part
+
+// `id` tells it from the exam's other questions, wherever it's moved.
+pub type Question {
+  pub readonly id: Int,
+  pub readonly sketch: Sketch,
+  pub readonly asked: Map<Blank, Marks>,
+}
+  claim is_tidy(@sketch.solve())
+  claim @asked.size >= 1 and all_have_answers(@asked, @sketch.solve())
+
+pub Question is Json
+
+fn all_have_answers(asked: Map<Blank, Marks>, solution: Solution) -> Bool {
+  asked.all((blank, _) => blank.has_answer(solution))
+}
+
+pub fn starting_marks(blank: Blank) -> Marks {
+  if blank.is_area() { 2 } else { 1 }
+}
+
+// It starts with the policy's column, or else the free market's, without Total.
+pub fn Question.new(id: Int, sketch: Sketch) -> Question {
+  claim succeeds == is_tidy(sketch.solve())
+  claim if succeeds { result.id == id and result.sketch == sketch }
+
+  solution = sketch.solve()
+  if not is_tidy(solution) { fail Refusal.not_ready(tidy.readiness(solution)) }
+  column: Column = if sketch.policy.kind == :free { :free } else { :policy }
+  var asked = Map<Blank, Marks>()
+  for measure in Measure.all {
+    blank = Blank { column, measure }
+    if measure != :total and blank.has_answer(solution) { asked[blank] = starting_marks(blank) }
+  }
+
+  Question { id, sketch, asked }
+}
+
+// The choices are kept if the kind of policy is the same and all still have answers.
+pub fn Question.replaced(self, sketch: Sketch) -> Question {
+  spec can_keep = sketch.policy.kind == @sketch.policy.kind
+    and every blank, _ in @asked { blank.has_answer(sketch.solve()) }
+  claim succeeds == is_tidy(sketch.solve())
+  claim if succeeds { result.id == @id and result.sketch == sketch }
+  claim if succeeds and can_keep { identical(result.asked, @asked) }
+
+  fresh = Question(@id, sketch)
+  is_kept = sketch.policy.kind == @sketch.policy.kind and all_have_answers(@asked, sketch.solve())
+  if is_kept { Question { ..self, sketch } } else { fresh }
+}
+
+// Adds a part, or changes its marks.
+pub fn Question.asking(self, blank: Blank, marks: Marks) -> Question {
+  claim succeeds == blank.has_answer(@sketch.solve())
+  claim if succeeds { result.id == @id and result.sketch == @sketch }
+
+  if not blank.has_answer(@sketch.solve()) { fail Refusal.no_answer }
+  var asked = copy @asked
+  asked[blank] = marks
+  Question { ..self, asked }
+}
+
+pub fn Question.without(self, blank: Blank) -> Question {
+  claim fails == (@asked.size == 1 and @asked.has(blank))
+  claim if succeeds { result.id == @id and result.sketch == @sketch }
+
+  var asked = copy @asked
+  _ = asked.swap_remove(blank)
+  if asked.is_empty() { fail Refusal.only_part }
+  Question { ..self, asked }
+}
+
+// In the order that they're numbered.
+pub fn Question.parts(self) -> List<Part> {
+  claim result.size == @asked.size
+  claim every part in result { @asked.get(part.blank) == part.marks }
+  claim every i in 1..result.size { result[i - 1].blank.rank() <= result[i].blank.rank() }
+  claim result.sum(part => part.marks) == @marks()
+
+  var parts = List<Part>()
+  for blank, marks in @asked { parts.push(Part { blank, marks }) }
+  parts.sort_by(part => part.blank.rank())
+  parts
+}
+
+pub fn Question.marks(self) -> Int { @asked.values().sum(marks => Int(marks)) }
