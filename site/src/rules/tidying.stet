@@ -40,7 +40,7 @@ pub fn nearest_tidy(sketch: Sketch) -> Sketch? {
 }
 
 // Only the corners' places and the policy's amount may differ.
-spec fn has_same_setting(a: Sketch, b: Sketch) -> Bool {
+pub spec fn has_same_setting(a: Sketch, b: Sketch) -> Bool {
   a.policy.kind == b.policy.kind
     and a.policy.is_auctioned == b.policy.is_auctioned
     and a.axes == b.axes
@@ -50,7 +50,7 @@ spec fn has_same_setting(a: Sketch, b: Sketch) -> Bool {
 }
 
 // This checks `effect_of`, and so mustn't call it. A market with no free trade has none to stop.
-spec fn is_same_sort(a: Solution, b: Solution) -> Bool {
+pub spec fn is_same_sort(a: Solution, b: Solution) -> Bool {
   a.is_slack() == b.is_slack()
     and (a.outcome == a.free) == (b.outcome == b.free)
     and (b.free.trade.quantity == 0
@@ -58,9 +58,9 @@ spec fn is_same_sort(a: Solution, b: Solution) -> Bool {
 }
 
 // Tidying mustn't turn one sort of question into another.
-type Effect = changes_nothing | changes_trade | stops_trade
+pub type Effect = changes_nothing | changes_trade | stops_trade
 
-fn effect_of(solution: Solution) -> Effect {
+pub fn effect_of(solution: Solution) -> Effect {
   if solution.outcome.trade == solution.free.trade { return :changes_nothing }
   if solution.outcome.trade.quantity > 0 { :changes_trade } else { :stops_trade }
 }

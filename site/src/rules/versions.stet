@@ -1,0 +1,144 @@
+// What it takes for figures to be versions of one question. The search for them only proposes.
+import ./blanks { Blank, Column, Measure, Value }
+import ./curve { Curve }
+import ./grid { Axes }
+import ./money { Price, from_cents }
+import ./outcome { Share }
+import ./sketch { Sketch }
+import ./solution { Solution }
+import ./tidy { is_tidy }
+import ./tidying { effect_of, has_same_setting, is_same_sort }
+
+pub table Version | letter: Str {
+  a               | "A"
+  b               | "B"
+  c               | "C"
+}
+
+// A comes first, as it was drawn.
+pub type Versions { pub readonly sketches: List<Sketch> }
+  claim 1 <= @sketches.size <= 3
+  claim every sketch in @sketches { is_version_of(sketch, @sketches[0]) }
+  claim every later in 0..@sketches.size {
+    every earlier in 0..later { defeat_copying(@sketches[earlier], @sketches[later]) }
+  }
+
+pub spec fn is_version_of(sketch: Sketch, original: Sketch) -> Bool {
+  (ours, theirs) = (sketch.solve(), original.solve())
+  is_tidy(ours)
+    and has_same_setting(sketch, original)
+    and is_same_sort(ours, theirs)
+    and every share: Share {
+      ours.free_shapes(share).size == theirs.free_shapes(share).size
+        and ours.shapes(share).size == theirs.shapes(share).size
+    }
+    and (not is_on_gridlines(theirs) or is_on_gridlines(ours))
+}
+
+// This checks `are_apart`, and so mustn't call it.
+pub spec fn defeat_copying(a: Sketch, b: Sketch) -> Bool {
+  every blank: Blank {
+    (ours, theirs) = (blank.value(a.solve()), blank.value(b.solve()))
+    if is_nothing(ours) or is_nothing(theirs) { ours == theirs } else { ours != theirs }
+  }
+}
+
+spec fn is_nothing(value: Value) -> Bool {
+  value == :number(0) or value == :no_sales or value == :empty
+}
+
+pub fn Versions.new(original: Sketch) -> Versions {
+  require is_tidy(original.solve())
+  claim result.sketches == [original]
+
+  Versions { sketches: [original] }
+}
+
+pub fn Versions.original(self) -> read Sketch { @sketches[0] }
+
+// Returns none unless the sketch can be the next version.
+pub fn Versions.followed_by(self, sketch: Sketch) -> Versions? {
+  claim if result is some(more) { more.sketches == @sketches + [sketch] }
+
+  solution = sketch.solve()
+  if @sketches.size == 3 or not is_fair(solution, @original().solve()) { return none }
+  if not @sketches.all(earlier => are_apart(earlier.solve(), solution)) { return none }
+  Versions { sketches: @sketches + [sketch] }
+}
+
+// Whether a figure is ready, asks the same sort of question as the original, and is as hard.
+pub fn is_fair(solution: Solution, original: Solution) -> Bool {
+  claim if result { is_version_of(solution.sketch, original.sketch) }
+
+  (ours, theirs) = (solution.sketch, original.sketch)
+  ours.policy.kind == theirs.policy.kind
+    and ours.policy.is_auctioned == theirs.policy.is_auctioned
+    and ours.axes == theirs.axes
+    and ours.wording == theirs.wording
+    and have_like_pieces(ours.demand, theirs.demand)
+    and have_like_pieces(ours.supply, theirs.supply)
+    and effect_of(solution) == effect_of(original)
+    and (is_on_gridlines(solution) or not is_on_gridlines(original))
+    and (is_marked_on_gridlines(solution) or not is_marked_on_gridlines(original))
+    and Share.all.all(
+      share => lines_of_working(solution, share) == lines_of_working(original, share)
+    )
+    and is_tidy(solution)
+}
+
+fn have_like_pieces(a: Curve, b: Curve) -> Bool {
+  claim if result { a.is_shaped_like(b) }
+
+  (ours, theirs) = (a.corners, b.corners)
+  if ours.size != theirs.size { return false }
+  for i in 1..ours.size {
+    if (ours[i - 1].row == ours[i].row) != (theirs[i - 1].row == theirs[i].row)
+        or (ours[i - 1].column == ours[i].column) != (theirs[i - 1].column == theirs[i].column) {
+      return false
+    }
+  }
+
+  true
+}
+
+fn lines_of_working(solution: Solution, share: Share) -> (Size, Size) {
+  (solution.free_shapes(share).size, solution.shapes(share).size)
+}
+
+// The table's quantities and prices, with any units wanted or offered.
+pub fn is_on_gridlines(solution: Solution) -> Bool {
+  (axes, free, trade) = (solution.sketch.axes, solution.free.trade, solution.outcome.trade)
+  is_on_column(free.quantity, axes)
+    and is_on_row(free.buyers_pay, axes)
+    and is_on_column(trade.quantity, axes)
+    and (trade.quantity == 0
+      or (is_on_row(trade.buyers_pay, axes) and is_on_row(trade.sellers_get, axes)))
+    and is_on_column(solution.wished_quantity() else 0, axes)
+}
+
+// The axes also mark a limit's amount, and the other curve's height at the quantity traded.
+fn is_marked_on_gridlines(solution: Solution) -> Bool {
+  (axes, policy) = (solution.sketch.axes, solution.sketch.policy)
+  is_on_gridlines(solution) and is_on_row(solution.far_price() else 0, axes) and match policy.kind {
+    :free | :tax | :subsidy => true
+    :ceiling | :floor => is_on_row(policy.price(), axes)
+    :quota => is_on_column(policy.amount, axes)
+  }
+}
+
+pub fn is_on_column(quantity: Int, axes: Axes) -> Bool { quantity % axes.quantity.per_square == 0 }
+
+pub fn is_on_row(price: Price, axes: Axes) -> Bool {
+  price % from_cents(axes.price.per_square) == 0
+}
+
+// Whether no answer can be copied from one to the other, unless it's 0 or isn't a number.
+pub fn are_apart(a: Solution, b: Solution) -> Bool {
+  Column.all.all(column => Measure.all.all(measure => {
+    blank = Blank { column, measure }
+    match (blank.value(a), blank.value(b)) {
+      (:number(ours), :number(theirs)) if ours != 0 and theirs != 0 => ours != theirs
+      (ours, theirs) => ours == theirs
+    }
+  }))
+}
