@@ -1,0 +1,169 @@
+// Looks for a question's versions B and C. It only proposes figures, and Versions decides.
+//
+// Versions aren't saved, so this has to find the same ones every time, in every browser. It counts
+// its tries and not the time, and uses only whole numbers and a fixed seed. A change to what it
+// finds would part the keys that teachers print from the papers that they've already printed.
+import random { Rng }
+import ./curve { Curve }
+import ./grid { Axes, Units }
+import ./jitter { jittered }
+import ./market { Trade }
+import ./money { Price, is_whole_cents, ticks_per_cent }
+import ./policy { Policy }
+import ./schedule { Schedule }
+import ./sketch { Sketch }
+import ./solution { Solution }
+import ./tidy { is_tidy }
+import ./versions { Versions, is_on_column, is_on_gridlines, is_on_row }
+
+// Each round draws some curves for each side, and pairs every demand with every supply.
+const rounds = 400
+const draws_per_round = 60
+
+// Only the pairs that cross at a promising point are tried, and this many at most.
+const max_tries = 20_000
+
+// The first B may leave no room for a C, so each new figure is tried after several.
+const max_choices_of_b = 30
+
+// Returns as many versions as it can find, up to three.
+pub fn find(original: Sketch) -> Versions {
+  require is_tidy(original.solve())
+  claim result.original() == original
+
+  (solution, only_a) = (original.solve(), Versions(original))
+  var rng = random.new(1), tried = Set<Sketch>(), with_b = List<Versions>()
+  for round in 0..rounds {
+    if tried.size >= max_tries { break }
+
+    // The early rounds stay close to what she drew.
+    reach = 2 + min(round / 4, round % 8)
+    for curves in promising_curves(solution, reach, edit rng) {
+      if not tried.add(curves) { continue }
+      for sketch in with_promising_amounts(curves, solution, reach) {
+        two = only_a.followed_by(sketch) else continue
+        for earlier in with_b {
+          if earlier.followed_by(sketch) is some(three) { return three }
+        }
+
+        if with_b.size < max_choices_of_b { with_b.push(two) }
+      }
+    }
+  }
+
+  with_b.first() else only_a
+}
+
+// `bends` has the quantities at which an area's working would go on to another line.
+data Variant { curve: Curve, schedule: Schedule, bends: List<Units> }
+
+fn Variant.new(curve: Curve, axes: Axes) -> Variant {
+  schedule = Schedule(curve, axes)
+  corners = Set.of(curve.corners.map(corner => axes.units_at(corner.column))).keys()
+  Variant { curve, schedule, bends: corners.filter(at => at > 0 and bends_at(schedule, at)) }
+}
+
+fn bends_at(schedule: Schedule, quantity: Units) -> Bool {
+  (before, after) = (schedule.at(quantity - 1), schedule.at(quantity))
+  before.end != after.start or before.end - before.start != after.end - after.start
+}
+
+fn Variant.bends_before(self, quantity: Units) -> Int { @bends.count(at => at < quantity) }
+
+fn variants(curve: Curve, axes: Axes, reach: Int, edit rng: Rng) -> List<Variant> {
+  var drawn = Set<Curve>()
+  for _ in 0..draws_per_round {
+    _ = drawn.add(jittered(curve, reach, edit rng) else continue)
+  }
+
+  drawn.keys().map(it => Variant(it, axes))
+}
+
+// The original with other curves, which cross at another round point, after as many bends.
+fn promising_curves(original: Solution, reach: Int, edit rng: Rng) -> List<Sketch> {
+  (sketch, traded) = (original.sketch, original.free.trade.quantity)
+  (axes, is_on_grid) = (sketch.axes, is_on_gridlines(original))
+  demand_bends = Variant(sketch.demand, axes).bends_before(traded)
+  supply_bends = Variant(sketch.supply, axes).bends_before(traded)
+  demands = variants(sketch.demand, axes, reach, edit rng)
+  supplies = variants(sketch.supply, axes, reach, edit rng)
+  var found = List<Sketch>()
+  for demand in demands {
+    for supply in supplies {
+      (quantity, price) = crossing(demand.schedule, supply.schedule) else continue
+      if are_apart(quantity, traded)
+          and is_round(quantity, price, axes, is_on_grid)
+          and demand.bends_before(quantity) == demand_bends
+          and supply.bends_before(quantity) == supply_bends {
+        found.push(sketch.with_curve(demand.curve).with_curve(supply.curve))
+      }
+    }
+  }
+
+  found
+}
+
+// A point where the curves meet at a whole quantity. This is far quicker than solving a market.
+fn crossing(demand: Schedule, supply: Schedule) -> (Units, Price)? {
+  var quantity: Int = 0, most: Int = demand.strips.size
+  while quantity < most {
+    unit = (quantity + most) / 2
+    if demand.at(unit).middle >= supply.at(unit).middle { quantity = unit + 1 } else { most = unit }
+  }
+
+  price = max(demand.at(quantity).start, supply.at(quantity - 1).end)
+  do_meet = demand.passes_through(quantity, price) and supply.passes_through(quantity, price)
+  if do_meet { (quantity, price) } else { none }
+}
+
+fn are_apart(ours: Int, theirs: Int) -> Bool {
+  if theirs == 0 { ours == 0 } else { ours != 0 and ours != theirs }
+}
+
+fn is_round(quantity: Units, price: Price, axes: Axes, is_on_grid: Bool) -> Bool {
+  if not is_on_grid { return is_whole_cents(price) }
+  is_on_column(quantity, axes) and is_on_row(price, axes)
+}
+
+// The amounts that are most like the original's come first.
+fn with_promising_amounts(sketch: Sketch, original: Solution, reach: Int) -> List<Sketch> {
+  (policy, market) = (sketch.policy, sketch.market())
+  (free, their_free) = (market.free_trade(), original.free.trade)
+  if not is_promising(free, their_free, original) { return [] }
+  if policy.kind == :free { return [sketch] }
+
+  // A limit follows the crossing.
+  aim = policy.amount + match policy.kind {
+    :ceiling | :floor => (free.buyers_pay - their_free.buyers_pay) / ticks_per_cent
+    :quota => free.quantity - their_free.quantity
+    :free | :tax | :subsidy => 0
+  }
+
+  step = tidy.step(policy.kind, sketch.axes)
+  amounts = List
+    .filled_by(policy.kind.max_amount(sketch.axes) / step + 1, i => i * step)
+    .filter(amount => (amount - aim).abs() <= 4 * reach * step)
+    .sorted_by(amount => (amount - aim).abs())
+  var found = List<Sketch>()
+  for amount in amounts {
+    trade = Policy { ..policy, amount }.trade_in(market)
+    if (trade == free) != (original.outcome.trade == their_free) { continue }
+    if not is_promising(trade, original.outcome.trade, original) { continue }
+    solution = sketch.with_amount(amount).solve()
+    if tidy.lands_on_whole_units(solution) and versions.are_apart(solution, original) {
+      found.push(solution.sketch)
+    }
+  }
+
+  found
+}
+
+fn is_promising(ours: Trade, theirs: Trade, original: Solution) -> Bool {
+  if not are_apart(ours.quantity, theirs.quantity) { return false }
+  (axes, is_on_grid) = (original.sketch.axes, is_on_gridlines(original))
+  ours.quantity == 0
+    or (are_apart(ours.buyers_pay, theirs.buyers_pay)
+      and are_apart(ours.sellers_get, theirs.sellers_get)
+      and is_round(ours.quantity, ours.buyers_pay, axes, is_on_grid)
+      and is_round(ours.quantity, ours.sellers_get, axes, is_on_grid))
+}
