@@ -1,11 +1,14 @@
 import router
 import widgets/shortcuts
+import widgets/tabs
 import widgets/toasts
 import widgets/tooltips
 import ./figure/figure { Look }
 import ./gestures
+import ./screens
 import ./views/answer_table { AnswerTable }
 import ./views/board { Board, Hint }
+import ./views/exam_screen { ExamScreen }
 import ./views/figure_bar { FigureBar }
 import ./views/gains_panel { GainsPanel }
 import ./views/policy_panel { PolicyPanel }
@@ -23,8 +26,8 @@ const commands: List<shortcuts.Command<Shortcut>> = [
 
 fn run(shortcut: Shortcut) {
   match shortcut {
-    :undo => workspace.step_back()
-    :redo => workspace.step_forward()
+    :undo => screens.step_back()
+    :redo => screens.step_forward()
     :cancel => gestures.abandon()
   }
 }
@@ -38,27 +41,37 @@ task start_at_top {
 view Page() {
   var listener = shortcuts.Listener()
   var look = Look {}
-  live marks = figure.draw(workspace.solution, @look)
 
   <div
     class="desk"
     on.keydown={if @listener.press(event, commands) is some(shortcut) { run(shortcut) }}
   >
     <TopBar look={@look}/>
-    <main>
-      <section class="panel drawing light">
-        <FigureBar look={edit @look}/>
-        <Board marks={@marks}/>
-        <Hint/>
-      </section>
-      <aside class="screen-only">
-        <PolicyPanel/>
-        <GainsPanel solution={workspace.solution}/>
-        <TidyPanel/>
-      </aside>
-      <AnswerTable solution={workspace.solution} is_question={@look.is_question}/>
-    </main>
+    <tabs.Panel id="screen">
+      match screens.showing {
+        :sketch => <SketchScreen look={edit @look}/>
+        :exam => <ExamScreen/>
+      }
+    </tabs.Panel>
     <tooltips.Tooltips/>
     <toasts.ToastList/>
   </div>
+}
+
+view SketchScreen(edit look: Look) {
+  live marks = figure.draw(workspace.solution, @look)
+
+  <main>
+    <section class="panel drawing light">
+      <FigureBar look={edit @look}/>
+      <Board marks={@marks}/>
+      <Hint/>
+    </section>
+    <aside class="screen-only">
+      <PolicyPanel/>
+      <GainsPanel solution={workspace.solution}/>
+      <TidyPanel/>
+    </aside>
+    <AnswerTable solution={workspace.solution} is_question={@look.is_question}/>
+  </main>
 }

@@ -6,6 +6,7 @@ import widgets/toasts
 import ./rules/examples
 import ./rules/link
 import ./rules/sketch { Sketch, Wording }
+import ./screens
 
 live saved = storage.slot("sketch", examples.coffee(), on.outside_change: forget_history())
 
@@ -55,6 +56,7 @@ pub fn open(next: Sketch) {
   }
 
   change(next)
+  screens.show(:sketch)
 }
 
 // The history goes too, since Undo or Redo would bring those sketches back.

@@ -124,7 +124,9 @@ fn shifted(place: Bounds, right: Int, down: Int) -> Bounds {
 // Moves a tag that's on a curve to the nearest place that's clear of the curves, and of the
 // policy's line, bracket and handle. It stays where it is if there's no such place.
 fn off_the_curves(place: Bounds, solution: Solution, taken: [Bounds]) -> Bounds {
-  curves = [solution.sketch.demand, solution.sketch.supply].flat_map(curve => pieces(curve.corners.map(corner_point)))
+  curves = [solution.sketch.demand, solution.sketch.supply].flat_map(
+    curve => pieces(curve.corners.map(corner_point))
+  )
   if keeps_off(place, curves) { return place }
   (from, to) = ends(solution)
   lines = curves + pieces([from, to]) + pieces(bracket(solution))
@@ -136,7 +138,9 @@ fn off_the_curves(place: Bounds, solution: Solution, taken: [Bounds]) -> Bounds 
       moved = shifted(place, right, down)
       cost = moved.middle.distance_to(place.middle) + 3.0 * gap_to_line(moved, from, to)
       if least is some(lowest) and lowest <= cost { continue }
-      if moved.is_clear_of(boxes) and keeps_off(moved, lines) { (best, least) = (moved, some(cost)) }
+      if moved.is_clear_of(boxes) and keeps_off(moved, lines) {
+        (best, least) = (moved, some(cost))
+      }
     }
   }
 

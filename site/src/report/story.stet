@@ -1,5 +1,6 @@
 // What happened to the market, in words.
 import ../rules/money
+import ../rules/sketch { Sketch }
 import ../rules/solution { Solution }
 import ../rules/tidy
 
@@ -7,6 +8,13 @@ import ../rules/tidy
 pub fn policy_phrase(solution: Solution) -> Text {
   kind = solution.sketch.policy.kind
   "{kind.noun} of {solution.sketch.amount_text()}{if kind.is_limit() { "" } else { " a unit" }}"
+}
+
+// Sketches that began as the same example often still have its title.
+pub fn describe(sketch: Sketch) -> Text {
+  (title, kind) = (sketch.wording.title, sketch.policy.kind)
+  amount = if kind == :free { "" } else { " of {sketch.amount_text()}" }
+  "{if title.is_blank() { "Untitled" } else { title }} ({kind.noun}{amount})"
 }
 
 pub fn tell(solution: Solution) -> Text {

@@ -45,7 +45,8 @@ pub fn Blank.value(self, solution: Solution) -> Value {
   kind = solution.sketch.policy.kind
   if not has_row(kind, @measure) or (kind == :free and @column != :free) { return :empty }
   excess = if @measure == :excess { excess_units(solution) } else { 0 }
-  (before, after) = (value_in(@measure, solution.free, 0), value_in(@measure, solution.outcome, excess))
+  (before, after) =
+    (value_in(@measure, solution.free, 0), value_in(@measure, solution.outcome, excess))
   match (@column, before, after) {
     (:free, _, _) => before
     (:policy, _, _) => after

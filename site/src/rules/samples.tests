@@ -119,12 +119,19 @@ pub fn example(title: Str) -> Sketch {
 }
 
 // It's ready, but 100 units would trade in any version of it.
-pub fn level() -> Sketch { Sketch(demand([(0, 10), (20, 10)]), supply([(0, 10), (20, 10)])) }
+pub fn level() -> Sketch {
+  Sketch(demand([(0, 10), (20, 10)]), supply([(0, 10), (20, 10)]))
+}
 
 pub fn exam_of(sketches: [Sketch]) -> Exam {
   var built = Exam()
-  for sketch in sketches { built.add(sketch) catch _ { panic("that can't go in an exam") } }
+  for sketch in sketches {
+    built.add(sketch) catch _ { panic("that can't go in an exam") }
+  }
+
   built
 }
 
-pub fn three_questions() -> Exam { exam_of([example("coffee"), example("Rent"), example("bread")]) }
+pub fn three_questions() -> Exam {
+  exam_of([example("coffee"), example("Rent"), example("bread")])
+}

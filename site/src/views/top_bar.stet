@@ -1,10 +1,14 @@
-// The page's name, and the commands that act on the whole sketch.
+// The page's name, its two tabs, and the commands that act on the whole sketch.
 import icons { Icon }
 import widgets/menus
+import widgets/tabs
+import ../exam_workspace
 import ../figure/figure { Look }
+import ../report/story
 import ../rules/examples
-import ../rules/sketch { Sketch }
+import ../screens { Screen }
 import ../workspace
+import ./exam_panel { AddToExam }
 import ./export_menu { ExportMenu }
 
 pub view TopBar(look: Look) {
@@ -13,13 +17,17 @@ pub view TopBar(look: Look) {
       <img src="/icon.svg" alt=""/>
       "Supply and Demand Sketcher"
     </h1>
+    <div class="screens">
+      <ScreenTabs/>
+      if screens.showing == :sketch { <AddToExam/> }
+    </div>
     <div class="row">
       <button
         class="ghost icon"
         aria-label="Undo"
         data-tip="Undo"
-        disabled={not workspace.can_undo}
-        on.click={workspace.step_back()}
+        disabled={not screens.can_undo}
+        on.click={screens.step_back()}
       >
         <Icon name={icons.undo_2}/>
       </button>
@@ -27,15 +35,34 @@ pub view TopBar(look: Look) {
         class="ghost icon"
         aria-label="Redo"
         data-tip="Redo"
-        disabled={not workspace.can_redo}
-        on.click={workspace.step_forward()}
+        disabled={not screens.can_redo}
+        on.click={screens.step_forward()}
       >
         <Icon name={icons.redo_2}/>
       </button>
-      <ExamplesMenu/>
-      <ExportMenu look={look}/>
+      if screens.showing == :sketch {
+        <ExamplesMenu/>
+        <ExportMenu look={look}/>
+      }
     </div>
   </header>
+}
+
+view ScreenTabs() {
+  count = exam_workspace.current.questions.size
+
+  <tabs.Tabs
+    id="screen"
+    aria-label="Sketch or exam"
+    items={Screen.all}
+    selected={screens.showing}
+    on.select={screens.show(value)}
+  >
+    view label(screen) {
+      {screen.label}
+      if screen == :exam and count > 0 { " " <span class="badge">"{count}"</span> }
+    }
+  </tabs.Tabs>
 }
 
 view ExamplesMenu() {
@@ -48,7 +75,9 @@ view ExamplesMenu() {
       <div class="earlier" role="group" aria-label="Your earlier sketches">
         <small class="muted" aria-hidden="true">"Your earlier sketches"</small>
         for i, sketch in workspace.earlier key i {
-          <menus.MenuItem on.click={workspace.open(sketch)}>{describe(sketch)}</menus.MenuItem>
+          <menus.MenuItem on.click={workspace.open(sketch)}>
+            {story.describe(sketch)}
+          </menus.MenuItem>
         }
       </div>
       <menus.MenuItem on.click={workspace.forget_earlier()}>
@@ -56,11 +85,4 @@ view ExamplesMenu() {
       </menus.MenuItem>
     }
   </menus.Menu>
-}
-
-// Sketches that began as the same example often still have its title.
-fn describe(sketch: Sketch) -> Text {
-  (title, kind) = (sketch.wording.title, sketch.policy.kind)
-  amount = if kind == :free { "" } else { " of {sketch.amount_text()}" }
-  "{if title.is_blank() { "Untitled" } else { title }} ({kind.noun}{amount})"
 }

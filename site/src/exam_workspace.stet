@@ -1,0 +1,107 @@
+// The exam, which the browser saves, and its history. That's apart from the sketch's, so that
+// undoing a sketch never changes the exam.
+import storage
+import extra/undo
+import widgets/toasts
+import ./rules/exam { Exam, max_questions }
+import ./rules/question { Question, Refusal }
+import ./workspace
+
+live saved = storage.slot("exam", Exam(), on.outside_change: forget_history())
+
+var history = undo.History<Exam>.new()
+var is_retitling = false
+
+pub live current = @saved.value
+pub live can_undo = @history.can_undo()
+pub live can_redo = @history.can_redo()
+
+// Makes a change as one step of the history, or else says why it can't be made.
+fn change(make_change: fn(edit Exam) fails Refusal) -> ignorable Bool {
+  @saved.read_again()
+  var next = copy @current
+  make_change(edit next) catch refusal {
+    toasts.show(explain(refusal), kind: :warning)
+    return false
+  }
+
+  if next != @current {
+    @history.record(@current)
+    @saved.set(next)
+  }
+
+  @is_retitling = false
+  true
+}
+
+fn explain(refusal: Refusal) -> Text {
+  rule = "Only a figure that's ready can go in the exam."
+  match refusal {
+    :not_ready(:no_trade) => "{rule} This one has no free-market trade."
+    :not_ready(:runs_off) => "{rule} This one runs off the curves, so try Tidy up."
+    :not_ready(:awkward | :ready) => "{rule} This one is awkward, so try Tidy up."
+    :exam_is_full => "An exam can have {max_questions} questions. Remove one to add this."
+    :no_answer => "That blank has no answer, so it can't be asked."
+    :only_part => "A question needs at least one part. Choose another before you take this away."
+  }
+}
+
+fn revise(id: Int, revised: fn(Question) -> Question fails Refusal) -> ignorable Bool {
+  change(it => if it.position_of(id) is some(at) { it.update(revised(it.questions[at])) })
+}
+
+pub fn add_open_sketch() {
+  sketch = copy workspace.current
+  if change(it => it.add(sketch)) {
+    toasts.show("Added to the exam as question {@current.questions.size}.", kind: :success)
+  }
+}
+
+pub fn replace_with_open_sketch(id: Int) {
+  (sketch, before) = (copy workspace.current, copy @current)
+  if not revise(id, it => it.replaced(sketch)) { return }
+  toasts.show(
+    if @current == before {
+      "That question is already the open sketch."
+    } else {
+      "The question is replaced. Undo brings back the one before."
+    }
+  )
+}
+
+pub fn remove(id: Int) {
+  change(it => it.remove(id))
+  toasts.show("The question is removed. Undo brings it back.")
+}
+
+pub fn move(id: Int, to: Size) { change(it => it.move(id, to)) }
+
+// A run of keys in the title is one step.
+pub fn retitle(title: Str) {
+  if title == @current.title { return }
+  if @is_retitling {
+    @saved.change(it => it.retitle(title))
+  } else {
+    change(it => it.retitle(title))
+  }
+
+  @is_retitling = true
+}
+
+pub fn step_back() {
+  var restored = copy @current
+  if @history.undo(edit restored) { @saved.set(restored) }
+  @is_retitling = false
+}
+
+pub fn step_forward() {
+  var restored = copy @current
+  if @history.redo(edit restored) { @saved.set(restored) }
+  @is_retitling = false
+}
+
+// Once another tab has changed the exam, Undo here would erase its work.
+fn forget_history() {
+  @history.clear()
+  @is_retitling = false
+}

@@ -1,0 +1,23 @@
+// Whether the sketch or the exam is showing. Undo and Redo act on the one that is.
+import ./exam_workspace
+import ./workspace
+
+pub table Screen | label: Str {
+  sketch         | "Sketch"
+  exam           | "Exam"
+}
+
+pub var showing = Screen.sketch
+
+pub live can_undo = if @showing == :exam { exam_workspace.can_undo } else { workspace.can_undo }
+pub live can_redo = if @showing == :exam { exam_workspace.can_redo } else { workspace.can_redo }
+
+pub fn show(screen: Screen) { @showing = screen }
+
+pub fn step_back() {
+  if @showing == :exam { exam_workspace.step_back() } else { workspace.step_back() }
+}
+
+pub fn step_forward() {
+  if @showing == :exam { exam_workspace.step_forward() } else { workspace.step_forward() }
+}

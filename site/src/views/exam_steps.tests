@@ -1,0 +1,39 @@
+// Steps and readings that the exam's page tests share.
+import json
+import test_tabs { BrowserTab, css, open_blank_tab }
+import ../rules/exam { Exam }
+
+pub fn show_exam(tab: BrowserTab) { tab.click(css("[role=tab]", showing: "Exam")) }
+
+pub fn open_example(tab: BrowserTab, title: Str) {
+  tab.click("Sketch")
+  tab.click("Examples")
+  tab.click(css("[role=menuitem]", text: title))
+}
+
+// Opens the page at its Exam tab, with this exam saved.
+pub fn open_exam(exam: Exam) -> BrowserTab {
+  tab = open_blank_tab()
+  tab.store(:local, "exam", json.encode(exam))
+  tab.visit("/")
+  show_exam(tab)
+  tab
+}
+
+pub const coffee = "The market for coffee (tax of $6)"
+pub const rent = "Rent control (price ceiling of $800)"
+pub const bread = "A generous cap on bread (price ceiling of $7)"
+
+pub fn questions(tab: BrowserTab) -> List<Text> { tab.texts(css(".question .name")) }
+
+pub fn expect_questions(tab: BrowserTab, names: [Text]) {
+  expect questions(tab) == List.filled_by(names.size, i => "{i + 1}. {names[i]}")
+}
+
+pub fn sizes(tab: BrowserTab) -> List<Text> { tab.texts(css(".question .size")) }
+
+pub fn exam_marks(tab: BrowserTab) -> Text { tab.texts(css(".exam-marks")).join("") }
+
+pub fn has_message(tab: BrowserTab, words: Str) -> Bool {
+  tab.count(css(".toast"), showing: words) > 0
+}
