@@ -3,18 +3,25 @@
 import storage
 import extra/undo
 import widgets/toasts
+import ./rules/blanks { Blank }
 import ./rules/exam { Exam, max_questions }
-import ./rules/question { Question, Refusal }
+import ./rules/question { Marks, Question, Refusal, starting_marks }
 import ./workspace
 
 live saved = storage.slot("exam", Exam(), on.outside_change: forget_history())
 
 var history = undo.History<Exam>.new()
 var is_retitling = false
+var viewed_id: Int? = none
 
 pub live current = @saved.value
 pub live can_undo = @history.can_undo()
 pub live can_redo = @history.can_redo()
+
+// The position of the question that's showing, which is the first until she picks one.
+pub live viewed = @current.questions.find_where(it => it.id == @viewed_id) else 0
+
+pub fn view_question(id: Int) { @viewed_id = id }
 
 // Makes a change as one step of the history, or else says why it can't be made.
 fn change(make_change: fn(edit Exam) fails Refusal) -> ignorable Bool {
@@ -47,12 +54,14 @@ fn explain(refusal: Refusal) -> Text {
 }
 
 fn revise(id: Int, revised: fn(Question) -> Question fails Refusal) -> ignorable Bool {
+  view_question(id)
   change(it => if it.position_of(id) is some(at) { it.update(revised(it.questions[at])) })
 }
 
 pub fn add_open_sketch() {
   sketch = copy workspace.current
   if change(it => it.add(sketch)) {
+    @viewed_id = @current.questions.last()?.id
     toasts.show("Added to the exam as question {@current.questions.size}.", kind: :success)
   }
 }
@@ -75,6 +84,20 @@ pub fn remove(id: Int) {
 }
 
 pub fn move(id: Int, to: Size) { change(it => it.move(id, to)) }
+
+pub fn choose(id: Int, blank: Blank, is_asked: Bool) {
+  revise(id, it => if is_asked {
+    it.asking(blank, starting_marks(blank))
+  } else {
+    it.without(blank)
+  })
+}
+
+pub fn set_marks(id: Int, blank: Blank, typed: Str) {
+  marks = Marks.of(typed.trim().to_int() else 0)
+    else return toasts.show("Marks are a whole number from 1 to 9.", kind: :warning)
+  revise(id, it => it.asking(blank, marks))
+}
 
 // A run of keys in the title is one step.
 pub fn retitle(title: Str) {

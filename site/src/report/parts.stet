@@ -1,12 +1,29 @@
 // A blank of the table as a part of an exam question: what it asks, and its answer.
 import ../rules/blanks { Blank, Measure }
 import ../rules/policy { Kind }
+import ../rules/question { Marks, Question }
 import ../rules/solution { Solution }
 import ./answers { Answer, Row }
 import ./story
 
+pub data WrittenPart { number: Text, sentence: Text, marks: Marks, answer: Answer }
+
+// The screen, the papers and the keys all list these.
+pub fn written(question: Question, number: Int) -> List<WrittenPart> {
+  (solution, asked) = (question.sketch.solve(), question.parts())
+  rows = answers.rows(solution)
+  List.filled_by(asked.size, i => WrittenPart {
+    number: "{number}.{i + 1}",
+    sentence: sentence(asked[i].blank, solution),
+    marks: asked[i].marks,
+    answer: answer(asked[i].blank, rows),
+  })
+}
+
+pub fn in_marks(count: Int) -> Text { count.with_noun("mark", "marks") }
+
 // This is the same for any answer, so it can't give away that an area is $0 and has no letters.
-pub fn sentence(blank: Blank, solution: Solution) -> Text {
+fn sentence(blank: Blank, solution: Solution) -> Text {
   (subject, policy) =
     (noun(blank.measure, solution.sketch.policy.kind), story.policy_phrase(solution))
   ending = if blank.is_area() { ", giving the area's letters, if any, and its value." } else { "." }

@@ -7,7 +7,7 @@ import ./unbroken { Unbroken }
 
 const column_fields: List<Text> = ["label", "before", "after", "change"]
 
-fn columns(solution: Solution, is_question: Bool) -> List<data_table.Column> {
+pub fn columns(solution: Solution, is_question: Bool) -> List<data_table.Column> {
   headings = answers.headings(solution, is_question: is_question)
   List.filled_by(
     headings.size,
@@ -45,7 +45,7 @@ pub view AnswerTable(solution: Solution, is_question: Bool) {
   </section>
 }
 
-view Worked(answer: Answer, ...div) {
+pub view Worked(answer: Answer, ...div) {
   <div ...>
     <strong><Unbroken text={answer.value}/></strong>
     if not answer.letters.is_empty() { <wbr/><span class="letters">{answer.letters}</span> }

@@ -2,6 +2,7 @@
 import icons { Icon }
 import extra/sortable { Sortable }
 import ../exam_workspace
+import ../report/parts { in_marks }
 import ../report/story
 import ../rules/question { Question }
 import ../workspace
@@ -13,13 +14,16 @@ pub view ExamPanel() {
     <header>
       <h2>"The exam"</h2>
       if not exam.questions.is_empty() {
-        <span class="badge primary exam-marks">{exam.marks().with_noun("mark", "marks")}</span>
+        <span class="badge primary exam-marks">{in_marks(exam.marks())}</span>
       }
     </header>
     <label>
       "Exam title"
       <input value={exam.title} on.input={exam_workspace.retitle(value)}/>
     </label>
+    if exam.questions.size > 1 {
+      <small class="muted">"Pick a question to see it, and to choose what it asks."</small>
+    }
     <Sortable
       items={exam.questions}
       id={question => question.id}
@@ -49,9 +53,15 @@ view QuestionRow(question: Question) {
   (number, count) = (at + 1, exam_workspace.current.questions.size)
 
   <div class="question">
-    <strong class="name">"{number}. {story.describe(question.sketch)}"</strong>
+    <button
+      class="plain name"
+      aria-current={at == exam_workspace.viewed}
+      on.click={exam_workspace.view_question(question.id)}
+    >
+      "{number}. {story.describe(question.sketch)}"
+    </button>
     <small class="muted size">
-      "{question.asked.size.with_noun("part", "parts")}, {question.marks().with_noun("mark", "marks")}"
+      "{question.asked.size.with_noun("part", "parts")}, {in_marks(question.marks())}"
     </small>
     <div class="row">
       <button

@@ -2,3 +2,5 @@
 @media screen and (width > 58rem) {
   aside { grid-area: 1 / 2; align-self: start }
 }
+
+.viewed { display: flex; flex-direction: column; gap: 0.85rem; min-width: 0 }

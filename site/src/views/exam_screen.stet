@@ -1,11 +1,21 @@
 // The exam's tab.
 import ../exam_workspace
+import ../figure/figure { Look }
 import ./exam_panel { ExamPanel }
+import ./question_panels { QuestionPanels }
 
-pub view ExamScreen() {
+pub view ExamScreen(look: Look) {
   <main class="exam">
     <aside><ExamPanel/></aside>
-    if exam_workspace.current.questions.is_empty() {
+    if exam_workspace.current.questions.get(exam_workspace.viewed) is some(question) {
+      <div class="viewed" key={question.id}>
+        <QuestionPanels
+          question={question}
+          number={exam_workspace.viewed + 1}
+          colors={look.colors}
+        />
+      </div>
+    } else {
       <section class="panel empty">
         <h2>"This exam has no questions yet"</h2>
         <p>"To begin, sketch a figure that's ready for an exam, and press Add to exam."</p>

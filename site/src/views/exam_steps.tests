@@ -2,6 +2,7 @@
 import json
 import test_tabs { BrowserTab, css, open_blank_tab }
 import ../rules/exam { Exam }
+import ./steps { enter }
 
 pub fn show_exam(tab: BrowserTab) { tab.click(css("[role=tab]", showing: "Exam")) }
 
@@ -36,4 +37,25 @@ pub fn exam_marks(tab: BrowserTab) -> Text { tab.texts(css(".exam-marks")).join(
 
 pub fn has_message(tab: BrowserTab, words: Str) -> Bool {
   tab.count(css(".toast"), showing: words) > 0
+}
+
+pub fn view_question(tab: BrowserTab, number: Int) {
+  tab.click(css(".questions li:nth-child({number}) .name"))
+}
+
+pub fn part_answers(tab: BrowserTab) -> Text { tab.texts(css(".part-answer strong")).join(" | ") }
+
+// For coffee, asks only three blanks, which are ticked in the reverse of their order.
+pub fn choose_three_parts(tab: BrowserTab) {
+  tab.click("Price buyers pay as a change")
+  for row in [
+    "Quantity traded", "Price buyers pay", "Price sellers keep", "Buyers' gains", "Sellers' gains",
+    "Net revenue",
+  ] {
+    tab.click("{row} with the policy")
+  }
+
+  enter(tab, "Marks for Lost value with the policy", "4")
+  tab.click("Buyers' gains in the free market")
+  enter(tab, "Marks for Buyers' gains in the free market", "3")
 }

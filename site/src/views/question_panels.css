@@ -1,0 +1,28 @@
+.preview svg { display: block; width: 100%; max-width: 36rem; margin-inline: auto }
+h2 small { font-family: var(--font-sans); font-size: 0.8em; font-weight: normal }
+
+.choices { --background: var(--card) }
+.choices :global(td) { padding-block: 0.2rem }
+.choices :global(th), .choices :global(th *) { text-align: start }
+
+.choice {
+  display: flex;
+  flex-wrap: wrap;
+  align-items: center;
+  gap: 0.2rem 0.5rem;
+  min-width: min(11.5rem, 16vw);
+  min-height: 2.3rem;
+}
+
+.choice label { min-width: 5.6rem }
+.choice .input { width: 5.2rem; gap: 0.3rem; padding-inline: 0.4rem }
+.choice .input input { min-width: 0; padding-inline: 0; text-align: end; font-weight: 600 }
+
+.parts { display: grid; gap: 0.7rem; margin: 0; padding: 0 }
+.parts li { display: grid; grid-template-columns: 2.6rem minmax(0, 1fr) auto; gap: 0.5rem; margin: 0 }
+.note { font-size: 0.93em }
+
+/* On a phone each row is a card, and each of its blanks takes a line. */
+@media screen and (max-width: 32rem) {
+  .choices :global(:is(tbody tr, tbody tr > *)) { display: block }
+}

@@ -1,0 +1,110 @@
+// One question of the exam: its figure, the blanks that it asks, and its parts with their answers.
+import extra/data_table
+import ../exam_workspace
+import ../figure/figure { Look }
+import ../figure/frame
+import ../figure/palette { Palette }
+import ../report/answers { Row }
+import ../report/parts { in_marks }
+import ../report/story
+import ../rules/blanks { Blank, Column }
+import ../rules/question { Question }
+import ../rules/solution { Solution }
+import ./answer_table { Worked }
+import ./picture { Picture }
+import ./unbroken { Unbroken }
+
+pub view QuestionPanels(question: Question, number: Int, colors: Palette) {
+  live sketch = question.sketch
+  live solution = @sketch.solve()
+  live drawn = figure.draw(@solution, Look { colors })
+
+  <section class="panel preview light">
+    <h2>"Question {number} " <small class="muted">"({in_marks(question.marks())})"</small></h2>
+    <svg viewBox="0 0 {frame.width} {frame.height}" role="img" aria-label={story.describe(@sketch)}>
+      <Picture marks={@drawn}/>
+    </svg>
+    <p class="story"><Unbroken text={story.tell(@solution)}/></p>
+  </section>
+  <Choices question={question} solution={@solution}/>
+  <section class="panel">
+    <h2>"Parts and answers"</h2>
+    <ol class="parts">
+      for part in parts.written(question, number) key part.number {
+        <li>
+          <strong class="part-number">{part.number}</strong>
+          <div>
+            <p>{part.sentence}</p>
+            <Worked answer={part.answer} class="part-answer"/>
+          </div>
+          <small class="muted part-marks">{in_marks(part.marks)}</small>
+        </li>
+      }
+    </ol>
+    for note in story.notes(@solution) { <p class="note muted"><Unbroken text={note}/></p> }
+  </section>
+}
+
+view Choices(question: Question, solution: Solution) {
+  live table = data_table.table(
+    answers.rows(solution),
+    row => row.label,
+    answer_table.columns(solution, false),
+  )
+
+  <section class="panel choices">
+    <h2>"What's asked"</h2>
+    <p class="muted">"Tick the blanks to ask, and give each from 1 to 9 marks."</p>
+    <data_table.Table table={@table} label="What's asked">
+      view cell(row, field) {
+        match field {
+          "label" => <strong>{row.label}</strong>
+          "before" => <Choice question={question} row={row} column={:free}/>
+          "after" => <Choice question={question} row={row} column={:policy}/>
+          else => <Choice question={question} row={row} column={:change}/>
+        }
+      }
+    </data_table.Table>
+  </section>
+}
+
+table column_name(column: Column) -> Str {
+  :free   => "in the free market"
+  :policy => "with the policy"
+  :change => "as a change"
+}
+
+view Choice(question: Question, row: Row, column: Column) {
+  blank = Blank { column, measure: row.measure }
+  (name, answer) = ("{row.label} {column_name(column)}", parts.answer(blank, [row]).value)
+
+  <div class="choice">
+    <label>
+      <input
+        type="checkbox"
+        aria-label={name}
+        checked={question.asked.has(blank)}
+        disabled={answer.is_empty()}
+        on.change={exam_workspace.choose(question.id, blank, checked)}
+      />
+      if answer.is_empty() {
+        <span class="muted">"No answer"</span>
+      } else {
+        <span><Unbroken text={answer}/></span>
+      }
+    </label>
+    if question.asked.get(blank) is some(marks) {
+      <span class="input">
+        <input
+          inputmode="numeric"
+          aria-label="Marks for {name}"
+          value="{marks}"
+          on.change={exam_workspace.set_marks(question.id, blank, value)}
+        />
+        <small>
+          if marks == 1 { "mark" } else { "marks" }
+        </small>
+      </span>
+    }
+  </div>
+}
