@@ -4,7 +4,7 @@ import storage
 import extra/undo
 import widgets/toasts
 import ./rules/blanks { Blank }
-import ./rules/exam { Exam, max_questions }
+import ./rules/exam { Exam, VersionCount, max_questions }
 import ./rules/question { Marks, Question, Refusal, starting_marks }
 import ./workspace
 
@@ -84,6 +84,8 @@ pub fn remove(id: Int) {
 }
 
 pub fn move(id: Int, to: Size) { change(it => it.move(id, to)) }
+
+pub fn set_version_count(count: VersionCount) { change(it => it.set_version_count(count)) }
 
 pub fn choose(id: Int, blank: Blank, is_asked: Bool) {
   revise(id, it => if is_asked {

@@ -3,6 +3,7 @@ import json { Json }
 import ./question { Question, Refusal }
 import ./sketch { Sketch }
 import ./tidy { is_tidy }
+import ./versions { Version }
 
 pub const max_questions = 10
 
@@ -24,6 +25,8 @@ pub Exam is Json
 pub fn Exam.new() -> Exam { Exam { title: "", questions: [], version_count: 1 } }
 
 pub fn Exam.marks(self) -> Int { @questions.sum(question => question.marks()) }
+
+pub fn Exam.versions(self) -> List<Version> { Version.all[..@version_count] }
 
 pub fn Exam.position_of(self, id: Int) -> Size? { @questions.find_where(it => it.id == id) }
 

@@ -4,6 +4,7 @@ import ./blanks { Blank, Column, Measure }
 import ./sketch { Sketch }
 import ./solution { Solution }
 import ./tidy { Readiness, is_tidy }
+import ./versions { Version, Versions }
 
 pub type Marks = Int where 1 <= it <= 9
 
@@ -79,6 +80,22 @@ pub fn Question.without(self, blank: Blank) -> Question {
   _ = asked.swap_remove(blank)
   if asked.is_empty() { fail Refusal.only_part }
   Question { ..self, asked }
+}
+
+// `found` has the results of the searches so far, for any figures.
+pub fn Question.versions_in(self, found: [Versions]) -> read Versions? {
+  found.first_where(versions => versions.original() == @sketch)
+}
+
+// The same parts and marks, on a version's figure. It's none if that hasn't been found.
+pub fn Question.in_version(self, version: Version, found: [Versions]) -> Question? {
+  claim (result is not none)
+    == (version == :a or (@versions_in(found)?.sketches.size else 0) > Int(version))
+  claim if result is some(set) { set.id == @id and identical(set.asked, @asked) }
+  claim if result is some(set) { versions.is_version_of(set.sketch, @sketch) }
+
+  if version == :a { return self }
+  Question { ..self, sketch: try (try @versions_in(found)).sketches.get(Int(version)) }
 }
 
 // In the order that they're numbered.

@@ -1,17 +1,22 @@
 // The exam's tab.
 import ../exam_workspace
 import ../figure/figure { Look }
+import ../rules/versions { Version }
 import ./exam_panel { ExamPanel }
 import ./question_panels { QuestionPanels }
+import ./versions_panel { VersionsPanel }
 
 pub view ExamScreen(look: Look) {
+  var version = Version.a
+
   <main class="exam">
-    <aside><ExamPanel/></aside>
+    <aside><ExamPanel/><VersionsPanel/></aside>
     if exam_workspace.current.questions.get(exam_workspace.viewed) is some(question) {
       <div class="viewed" key={question.id}>
         <QuestionPanels
           question={question}
           number={exam_workspace.viewed + 1}
+          version={edit @version}
           colors={look.colors}
         />
       </div>

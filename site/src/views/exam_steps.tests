@@ -1,6 +1,6 @@
 // Steps and readings that the exam's page tests share.
 import json
-import test_tabs { BrowserTab, css, open_blank_tab }
+import test_tabs { BrowserTab, becomes_true, css, open_blank_tab }
 import ../rules/exam { Exam }
 import ./steps { enter }
 
@@ -58,4 +58,13 @@ pub fn choose_three_parts(tab: BrowserTab) {
   enter(tab, "Marks for Lost value with the policy", "4")
   tab.click("Buyers' gains in the free market")
   enter(tab, "Marks for Buyers' gains in the free market", "3")
+}
+
+pub fn pick_versions(tab: BrowserTab, count: Str) {
+  tab.click(count)
+  await_versions(tab)
+}
+
+pub fn await_versions(tab: BrowserTab) {
+  expect becomes_true(60s, () => tab.count(css(".spinner")) == 0)
 }

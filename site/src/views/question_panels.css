@@ -1,4 +1,5 @@
 .preview svg { display: block; width: 100%; max-width: 36rem; margin-inline: auto }
+header { display: flex; flex-wrap: wrap; align-items: center; justify-content: space-between; gap: 0.5rem }
 h2 small { font-family: var(--font-sans); font-size: 0.8em; font-weight: normal }
 
 .choices { --background: var(--card) }

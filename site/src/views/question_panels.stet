@@ -1,5 +1,6 @@
-// One question of the exam: its figure, the blanks that it asks, and its parts with their answers.
+// One question, in the version that's picked: its figure, its blanks, and its parts' answers.
 import extra/data_table
+import widgets/tabs
 import ../exam_workspace
 import ../figure/figure { Look }
 import ../figure/frame
@@ -9,24 +10,59 @@ import ../report/parts { in_marks }
 import ../report/story
 import ../rules/blanks { Blank, Column }
 import ../rules/question { Question }
-import ../rules/solution { Solution }
+import ../rules/sketch { Sketch }
+import ../rules/versions { Version }
+import ../version_finder
 import ./answer_table { Worked }
 import ./picture { Picture }
 import ./unbroken { Unbroken }
 
-pub view QuestionPanels(question: Question, number: Int, colors: Palette) {
-  live sketch = question.sketch
-  live solution = @sketch.solve()
-  live drawn = figure.draw(@solution, Look { colors })
+pub view QuestionPanels(question: Question, number: Int, edit version: Version, colors: Palette) {
+  live offered = exam_workspace.current.versions()
+  live chosen = if @offered.has(@version) { @version } else { Version.a }
+  live shown = question.in_version(@chosen, version_finder.found)
 
   <section class="panel preview light">
-    <h2>"Question {number} " <small class="muted">"({in_marks(question.marks())})"</small></h2>
-    <svg viewBox="0 0 {frame.width} {frame.height}" role="img" aria-label={story.describe(@sketch)}>
-      <Picture marks={@drawn}/>
-    </svg>
-    <p class="story"><Unbroken text={story.tell(@solution)}/></p>
+    <header>
+      <h2>"Question {number} " <small class="muted">"({in_marks(question.marks())})"</small></h2>
+      <tabs.Tabs
+        id="version"
+        aria-label="Version to view"
+        items={@offered}
+        selected={@chosen}
+        on.select={@version = value}
+      >
+        view label(it) { "Version {it.letter}" }
+      </tabs.Tabs>
+    </header>
+    <tabs.Panel id="version">
+      if @shown is some(it) {
+        <Key sketch={it.sketch} colors={colors}/>
+      } else if question.versions_in(version_finder.found) is none {
+        <p class="muted">"Looking for version {@chosen.letter}…"</p>
+      } else {
+        <p>"No version {@chosen.letter} of this question was found."</p>
+      }
+    </tabs.Panel>
   </section>
-  <Choices question={question} solution={@solution}/>
+  if @shown is some(it) {
+    <Choices question={it}/>
+    <Parts question={it} number={number}/>
+  }
+}
+
+view Key(sketch: Sketch, colors: Palette) {
+  live solution = sketch.solve()
+  live drawn = figure.draw(@solution, Look { colors })
+
+  <svg viewBox="0 0 {frame.width} {frame.height}" role="img" aria-label={story.describe(sketch)}>
+    <Picture marks={@drawn}/>
+  </svg>
+  <p class="story"><Unbroken text={story.tell(@solution)}/></p>
+  for note in story.notes(@solution) { <p class="note muted"><Unbroken text={note}/></p> }
+}
+
+view Parts(question: Question, number: Int) {
   <section class="panel">
     <h2>"Parts and answers"</h2>
     <ol class="parts">
@@ -41,15 +77,15 @@ pub view QuestionPanels(question: Question, number: Int, colors: Palette) {
         </li>
       }
     </ol>
-    for note in story.notes(@solution) { <p class="note muted"><Unbroken text={note}/></p> }
   </section>
 }
 
-view Choices(question: Question, solution: Solution) {
+view Choices(question: Question) {
+  live solution = question.sketch.solve()
   live table = data_table.table(
-    answers.rows(solution),
+    answers.rows(@solution),
     row => row.label,
-    answer_table.columns(solution, false),
+    answer_table.columns(@solution, false),
   )
 
   <section class="panel choices">
