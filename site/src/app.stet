@@ -50,7 +50,7 @@ view Page() {
     <tabs.Panel id="screen">
       match screens.showing {
         :sketch => <SketchScreen look={edit @look}/>
-        :exam => <ExamScreen look={@look}/>
+        :exam => <ExamScreen look={edit @look}/>
       }
     </tabs.Panel>
     <tooltips.Tooltips/>

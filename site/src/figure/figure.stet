@@ -13,13 +13,14 @@ import ./numbers
 import ./palette { Palette }
 import ./policy_marks
 
-// A question is the figure without its shading or its answers.
-pub data Look { is_question: Bool = false, colors: Palette = :color }
+// A question is the figure without its shading or its answers. In an exam, its parts take the
+// place of the instruction.
+pub data Look { is_question: Bool = false, has_instruction: Bool = true, colors: Palette = :color }
 
 pub fn draw(solution: Solution, look: Look) -> List<Mark> {
   var drawn = paper()
   if look.is_question {
-    drawn.push(instruction())
+    if look.has_instruction { drawn.push(instruction()) }
   } else {
     drawn.append(areas.shaded(solution, look.colors) + areas.legend(solution, look.colors))
   }

@@ -54,11 +54,11 @@ fn blank_cell() -> Html { "<td class='blank'></td>" }
 
 fn heading(text: Text) -> Html { "<th>{text}</th>" }
 
-fn paragraph(text: Text) -> Html { "<p>{unbroken(text)}</p>" }
+pub fn paragraph(text: Text) -> Html { "<p>{unbroken(text)}</p>" }
 
-fn small(text: Str) -> Html { "<small>{unbroken(text)}</small>" }
+pub fn small(text: Str) -> Html { "<small>{unbroken(text)}</small>" }
 
-fn unbroken(text: Str) -> List<Html> { runs.split(text).map(marked_up) }
+pub fn unbroken(text: Str) -> List<Html> { runs.split(text).map(marked_up) }
 
 fn marked_up(run: Run) -> Html {
   if run.is_sum { "<span class=\"sum\">{run.text}</span>" } else { "{run.text}" }

@@ -6,7 +6,7 @@ import ../rules/solution { Solution }
 import ./answers { Answer, Row }
 import ./story
 
-pub data WrittenPart { number: Text, sentence: Text, marks: Marks, answer: Answer }
+pub data WrittenPart { number: Text, sentence: Text, marks: Marks, is_area: Bool, answer: Answer }
 
 // The screen, the papers and the keys all list these.
 pub fn written(question: Question, number: Int) -> List<WrittenPart> {
@@ -16,6 +16,7 @@ pub fn written(question: Question, number: Int) -> List<WrittenPart> {
     number: "{number}.{i + 1}",
     sentence: sentence(asked[i].blank, solution),
     marks: asked[i].marks,
+    is_area: asked[i].blank.is_area(),
     answer: answer(asked[i].blank, rows),
   })
 }

@@ -4,20 +4,21 @@ import ../figure/figure { Look }
 import ../rules/versions { Version }
 import ./exam_panel { ExamPanel }
 import ./question_panels { QuestionPanels }
+import ./saving_panel { SavingPanel }
 import ./versions_panel { VersionsPanel }
 
-pub view ExamScreen(look: Look) {
+pub view ExamScreen(edit look: Look) {
   var version = Version.a
 
   <main class="exam">
-    <aside><ExamPanel/><VersionsPanel/></aside>
+    <aside><ExamPanel/><VersionsPanel/><SavingPanel look={edit @look}/></aside>
     if exam_workspace.current.questions.get(exam_workspace.viewed) is some(question) {
       <div class="viewed" key={question.id}>
         <QuestionPanels
           question={question}
           number={exam_workspace.viewed + 1}
           version={edit @version}
-          colors={look.colors}
+          colors={@look.colors}
         />
       </div>
     } else {

@@ -1,6 +1,6 @@
 // Steps and readings that the exam's page tests share.
 import json
-import test_tabs { BrowserTab, becomes_true, css, open_blank_tab }
+import test_tabs { BrowserTab, TestFile, becomes_true, css, open_blank_tab }
 import ../rules/exam { Exam }
 import ./steps { enter }
 
@@ -67,4 +67,14 @@ pub fn pick_versions(tab: BrowserTab, count: Str) {
 
 pub fn await_versions(tab: BrowserTab) {
   expect becomes_true(60s, () => tab.count(css(".spinner")) == 0)
+}
+
+// Saves the papers, and then the keys.
+pub fn saved_files(tab: BrowserTab) -> List<TestFile> {
+  await_versions(tab)
+  before = tab.downloads().size
+  tab.click("Save the papers")
+  tab.click("Save the keys")
+  expect becomes_true(10s, () => tab.downloads().size == before + 2)
+  tab.downloads()[before..]
 }

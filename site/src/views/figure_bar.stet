@@ -17,15 +17,7 @@ pub view FigureBar(edit look: Look) {
         "Question"
       </button>
     </div>
-    <label>
-      <input
-        type="checkbox"
-        role="switch"
-        checked={@look.colors == :black_and_white}
-        on.change={@look.colors = if checked { :black_and_white } else { :color }}
-      />
-      "Black and white"
-    </label>
+    <ColorSwitch look={edit @look}/>
     <menus.Popover popup_label="Labels and scales" class="ghost end" aria-label="Labels and scales">
       view label() {
         <Icon name={icons.pencil_ruler}/><span class="wide-only">"Labels and scales"</span>
@@ -33,6 +25,18 @@ pub view FigureBar(edit look: Look) {
       <div class="stack"><WordingFields/><ScaleFields/></div>
     </menus.Popover>
   </div>
+}
+
+pub view ColorSwitch(edit look: Look) {
+  <label>
+    <input
+      type="checkbox"
+      role="switch"
+      checked={@look.colors == :black_and_white}
+      on.change={@look.colors = if checked { :black_and_white } else { :color }}
+    />
+    "Black and white"
+  </label>
 }
 
 view WordingFields() {

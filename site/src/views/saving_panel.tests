@@ -1,0 +1,79 @@
+import test_tabs { BrowserTab, css, open_tab }
+import ../rules/examples
+import ../rules/samples { exam_of, example, level, three_questions }
+import ../rules/version_search
+import ./exam_steps { await_versions, open_exam, pick_versions, saved_files, show_exam }
+
+with test_tabs
+
+fn can_save(tab: BrowserTab) -> List<Bool> {
+  [tab.is_enabled("Save the papers"), tab.is_enabled("Save the keys")]
+}
+
+test "an empty exam has nothing to save" {
+  tab = open_tab("/")
+  show_exam(tab)
+  expect can_save(tab) == [false, false]
+  tab.click("Add to exam")
+  expect can_save(tab) == [true, true]
+}
+
+test "the two files are named for which they are" {
+  (title, name) = each(
+    ("", "Supply and demand exam"),
+    (" Midterm ", "Midterm"),
+    ("x".repeat(160), "x".repeat(150)),
+  )
+
+  var exam = three_questions()
+  exam.retitle(title)
+  [papers, keys] = saved_files(open_exam(exam)) else panic("there are two")
+  expect papers.name == "{name} (papers).html" and keys.name == "{name} (keys).html"
+  expect keys.text().contains("$97.50") and not papers.text().contains("$97.50")
+}
+
+test "neither file is saved while a version is missing" {
+  set_time_limit(120s)
+  tab = open_exam(exam_of([example("coffee"), level()]))
+  tab.click("Two")
+  expect can_save(tab) == [false, false]
+  await_versions(tab)
+  expect can_save(tab) == [false, false]
+  tab.click(each("One", "Remove question 2"))
+  expect can_save(tab) == [true, true]
+}
+
+test "black and white applies to both files, whichever tab it was switched in" {
+  tab = open_exam(three_questions())
+  expect saved_files(tab).all(file => file.text().contains("#1d56c4"))
+  if each(true, false) { tab.click("Sketch") }
+  tab.click("Black and white")
+  show_exam(tab)
+  files = saved_files(tab).map(file => file.text())
+  expect files[1].contains("url(#rising)") and not files.any(file => file.contains("#1d56c4"))
+}
+
+test "the files are the same after a reload, other counts of versions, and a move and back" {
+  set_time_limit(5m)
+  tab = open_exam(exam_of(examples.all()))
+  pick_versions(tab, "Three")
+  expect tab.texts(css(".exam-marks")) == ["91 marks"]
+  first = saved_files(tab)
+  tab.reload()
+  show_exam(tab)
+  pick_versions(tab, "One")
+  pick_versions(tab, "Three")
+  tab.click("Move question 1 down")
+  tab.click("Move question 2 up")
+  expect saved_files(tab) == first
+}
+
+// The page runs as JavaScript, and this test's own search doesn't.
+test "the page finds the same versions as any other build does" {
+  set_time_limit(5m)
+  var exam = exam_of(examples.all())
+  exam.set_version_count(each(2, 3))
+  papers = paper.papers(exam, examples.all().map(it => version_search.find(it))) else []
+  expect saved_files(open_exam(exam)).map(file => file.text())
+    == Contents.all.map(contents => "{exam_file.document(papers, contents, :color).text()}")
+}
