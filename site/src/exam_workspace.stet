@@ -1,11 +1,14 @@
 // The exam, which the browser saves, and its history. That's apart from the sketch's, so that
 // undoing a sketch never changes the exam.
+import router
 import storage
 import extra/undo
 import widgets/toasts
 import ./rules/blanks { Blank }
 import ./rules/exam { Exam, VersionCount, max_questions }
+import ./rules/exam_link
 import ./rules/question { Marks, Question, Refusal, starting_marks }
+import ./screens
 import ./workspace
 
 live saved = storage.slot("exam", Exam(), on.outside_change: forget_history())
@@ -129,4 +132,26 @@ pub fn step_forward() {
 fn forget_history() {
   @history.clear()
   @is_retitling = false
+}
+
+task open_link {
+  restart on router.fragment()
+
+  if not router.fragment().starts_with(exam_link.prefix) { return }
+  if exam_link.read(router.fragment()) is some(linked) {
+    if linked != @current {
+      toasts.show("This is the link's exam. Undo brings back the one before.")
+    }
+
+    change(it => it = copy linked)
+    screens.show(:exam)
+  } else {
+    toasts.show(
+      "That link is damaged, or breaks the rules for an exam, so it wasn't opened.",
+      kind: :warning,
+    )
+  }
+
+  // Otherwise a reload would open the link again, over any changes made since.
+  router.replace("/")
 }

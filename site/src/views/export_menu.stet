@@ -28,7 +28,7 @@ pub view ExportMenu(look: Look) {
     <MenuItem on.click={copy_text("answer table", handout.table_text(workspace.solution))}>
       <Icon name={icons.sheet}/>"Copy the answer table"
     </MenuItem>
-    <MenuItem on.click={copy_text("link", address())}>
+    <MenuItem on.click={copy_text("link", address(link.write(workspace.current)))}>
       <Icon name={icons.link}/>"Copy a link to this sketch"
     </MenuItem>
   </Menu>
@@ -66,7 +66,7 @@ action save_png(look: Look) {
   Files.download(File([picture], name, type: "image/png"))
 }
 
-action copy_text(name: Text, text: Text) {
+pub action copy_text(name: Text, text: Text) {
   queue if running
 
   if await Clipboard.write(text) {
@@ -76,6 +76,4 @@ action copy_text(name: Text, text: Text) {
   }
 }
 
-fn address() -> Text {
-  "{window.origin}{window.location.pathname}#{link.write(workspace.current)}"
-}
+pub fn address(fragment: Str) -> Text { "{window.origin}{window.location.pathname}#{fragment}" }

@@ -4,15 +4,17 @@ import ../exam_workspace
 import ../figure/figure { Look }
 import ../figure/palette { Palette }
 import ../report/exam_file { Contents }
+import ../rules/exam_link
 import ../rules/paper { Paper }
 import ../version_finder
+import ./export_menu { address }
 import ./figure_bar { ColorSwitch }
 
 pub view SavingPanel(edit look: Look) {
   live papers = paper.papers(exam_workspace.current, version_finder.found)
 
   <section class="panel">
-    <h2>"Printing"</h2>
+    <h2>"Printing and sharing"</h2>
     <ColorSwitch look={edit @look}/>
     <div class="row">
       for contents in Contents.all {
@@ -24,6 +26,15 @@ pub view SavingPanel(edit look: Look) {
           <Icon name={icons.download}/>"Save the {contents.name}"
         </button>
       }
+    </div>
+    <div class="row">
+      <button
+        class="ghost small"
+        disabled={exam_workspace.current.questions.is_empty()}
+        on.click={export_menu.copy_text("link", address(exam_link.write(exam_workspace.current)))}
+      >
+        <Icon name={icons.link}/>"Copy a link to this exam"
+      </button>
     </div>
   </section>
 }

@@ -2,7 +2,10 @@ import test_tabs { BrowserTab, css, open_tab }
 import ../rules/examples
 import ../rules/samples { exam_of, example, level, three_questions }
 import ../rules/version_search
-import ./exam_steps { await_versions, open_exam, pick_versions, saved_files, show_exam }
+import ./exam_steps {
+  await_versions, bread, coffee, expect_questions, has_message, rent, open_exam, pick_versions,
+  saved_files, show_exam,
+}
 
 with test_tabs
 
@@ -76,4 +79,40 @@ test "the page finds the same versions as any other build does" {
   papers = paper.papers(exam, examples.all().map(it => version_search.find(it))) else []
   expect saved_files(open_exam(exam)).map(file => file.text())
     == Contents.all.map(contents => "{exam_file.document(papers, contents, :color).text()}")
+}
+
+fn copied_link(tab: BrowserTab) -> Text {
+  tab.click("Copy a link to this exam")
+  "/#{(tab.copied() else "").cut('#').1 else ""}"
+}
+
+test "an exam's link gives the same files in another browser" {
+  set_time_limit(5m)
+  tab = open_exam(exam_of(examples.all()))
+  tab.type("Exam title", "Midterm")
+  tab.click("Total as a change")
+  pick_versions(tab, "Three")
+  other = open_tab(copied_link(tab), browser: "colleague")
+  expect saved_files(other) == saved_files(tab) and other.address() == "/"
+}
+
+test "a link replaces the exam and not the sketch, and can be undone" {
+  address = copied_link(open_exam(exam_of([example("Rent")])))
+  tab = open_exam(three_questions())
+  tab.visit(address)
+  expect_questions(tab, [rent])
+  expect tab.has_text(css(".open-sketch"), coffee)
+  tab.click("Undo")
+  tab.reload()
+  show_exam(tab)
+  expect_questions(tab, [coffee, rent, bread])
+}
+
+test "a link with its second half cut off is refused, and the exam stays" {
+  address = copied_link(open_exam(exam_of(examples.all())))
+  tab = open_exam(three_questions())
+  tab.visit(address.first_bytes(address.size / 2))
+  expect has_message(tab, "That link is damaged")
+  show_exam(tab)
+  expect_questions(tab, [coffee, rent, bread])
 }

@@ -1,0 +1,54 @@
+import ./blanks { Blank }
+import ./question { Marks }
+import ./samples { exam_of, example, textbook, three_questions }
+
+test "a link brings back the same exam" (title: Text, count: exam.VersionCount, marks: Marks) {
+  var original = three_questions()
+  original.retitle(title)
+  original.set_version_count(count)
+  original.update(original.questions[1].asking(Blank { column: :change, measure: :total }, marks))
+  original.move(original.questions[2].id, 0)
+  expect read(write(original)) == original
+}
+
+test "a link that's cut short, or has one wrong letter, is refused" (place: u16) {
+  whole = write(three_questions())
+  at = place % whole.size
+  other = if whole[at] == 'A' { "B" } else { "A" }
+  expect read(whole[..at]) is none and read("{whole[..at]}{other}{whole[at + 1..]}") is none
+}
+
+fn link_to(text: Str) -> Text { sealed(codec.base64_url(text)) }
+
+const last_part = `{"column":"policy","measure":"lost"},2]`
+
+test "a link that was edited to break a rule is refused" {
+  (good, bad) = each(
+    (`"version_count":1`, `"version_count":0`),
+    (`"version_count":1`, `"version_count":4`),
+    (`"amount":600`, `"amount":500`),
+    (`"row":15}`, `"row":20}`),
+    (`"id":1`, `"id":0`),
+    (last_part, `{"column":"policy","measure":"lost"},0]`),
+    (last_part, `{"column":"policy","measure":"lost"},10]`),
+    (last_part, `{"column":"policy","measure":"lost"},1.5]`),
+    (last_part, `{"column":"policy","measure":"buyers"},2]`),
+    (last_part, `{"column":"free","measure":"excess"},2]`),
+    (last_part, `{"column":"change","measure":"buyers_pay"},2]`),
+    (`"asked":[`, `"asked":[],"unknown":[`),
+  )
+
+  text = json.encode(exam_of([example("coffee"), textbook(:ceiling, 200)]))
+  expect text.contains(good) and read(link_to(text)) is not none
+  expect read(link_to(text.replace(good, bad))) is none
+}
+
+test "a link can have ten questions, and no more" {
+  count = each(10, 11)
+  questions = List.filled_by(count, id => question.Question(id, example("coffee")) catch _ {
+    panic("it's ready")
+  })
+
+  text = json.fill(`{"title":"","version_count":1,"questions":?}`, questions)
+  expect (read(link_to(text)) is none) == (count == 11)
+}
