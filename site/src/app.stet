@@ -1,8 +1,10 @@
 import router
+import widgets/dialog
 import widgets/shortcuts
 import widgets/tabs
 import widgets/toasts
 import widgets/tooltips
+import ./exam_workspace
 import ./figure/figure { Look }
 import ./gestures
 import ./screens
@@ -15,6 +17,9 @@ import ./views/policy_panel { PolicyPanel }
 import ./views/tidy_panel { TidyPanel }
 import ./views/top_bar { TopBar }
 import ./workspace
+
+// Nothing brings a forgotten exam back, so she's always asked first.
+claim before exam_workspace.forget() { dialog.confirm returned true }
 
 type Shortcut = undo | redo | cancel
 
@@ -53,6 +58,7 @@ view Page() {
         :exam => <ExamScreen look={edit @look}/>
       }
     </tabs.Panel>
+    <dialog.ConfirmDialog/>
     <tooltips.Tooltips/>
     <toasts.ToastList/>
   </div>

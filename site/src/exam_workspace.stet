@@ -3,6 +3,7 @@
 import router
 import storage
 import extra/undo
+import widgets/dialog
 import widgets/toasts
 import ./rules/blanks { Blank }
 import ./rules/exam { Exam, VersionCount, max_questions }
@@ -117,15 +118,41 @@ pub fn retitle(title: Str) {
 }
 
 pub fn step_back() {
+  @saved.read_again()
   var restored = copy @current
   if @history.undo(edit restored) { @saved.set(restored) }
   @is_retitling = false
 }
 
 pub fn step_forward() {
+  @saved.read_again()
   var restored = copy @current
   if @history.redo(edit restored) { @saved.set(restored) }
   @is_retitling = false
+}
+
+pub action ask_to_forget() {
+  skip if running
+
+  is_sure = await dialog.confirm(
+    "Forget this exam?",
+    detail: "It's removed for good, in every tab. The open sketch stays, and so do those listed "
+      + "under Examples, even if they were questions.",
+    accept: "Forget it",
+    decline: "Keep it",
+    is_destructive: true,
+  )
+
+  if is_sure { forget() }
+}
+
+pub fn forget() {
+  @saved.set(Exam())
+
+  // Other tabs hear the key go even if the exam was empty already, and so drop their history too.
+  // A slot sets aside any text that it couldn't read in full.
+  for key in ["exam", "exam.unread", "exam.replaced"] { _ = Storage.set(:local, key, none) }
+  forget_history()
 }
 
 // Once another tab has changed the exam, Undo here would erase its work.

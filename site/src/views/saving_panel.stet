@@ -1,4 +1,4 @@
-// The ways to take the exam away.
+// The ways to take the exam away, and to forget it.
 import icons { Icon }
 import ../exam_workspace
 import ../figure/figure { Look }
@@ -34,6 +34,9 @@ pub view SavingPanel(edit look: Look) {
         on.click={export_menu.copy_text("link", address(exam_link.write(exam_workspace.current)))}
       >
         <Icon name={icons.link}/>"Copy a link to this exam"
+      </button>
+      <button class="ghost small" on.click={exam_workspace.ask_to_forget()}>
+        <Icon name={icons.trash_2}/>"Forget this exam"
       </button>
     </div>
   </section>
