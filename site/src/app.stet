@@ -4,7 +4,6 @@ import widgets/shortcuts
 import widgets/tabs
 import widgets/toasts
 import widgets/tooltips
-import ./exam_workspace
 import ./figure/figure { Look }
 import ./gestures
 import ./screens
@@ -17,9 +16,6 @@ import ./views/policy_panel { PolicyPanel }
 import ./views/tidy_panel { TidyPanel }
 import ./views/top_bar { TopBar }
 import ./workspace
-
-// Nothing brings a forgotten exam back, so she's always asked first.
-claim before exam_workspace.forget() { dialog.confirm returned true }
 
 type Shortcut = undo | redo | cancel
 

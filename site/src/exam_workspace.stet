@@ -146,7 +146,7 @@ pub action ask_to_forget() {
   if is_sure { forget() }
 }
 
-pub fn forget() {
+fn forget() {
   @saved.set(Exam())
 
   // Other tabs hear the key go even if the exam was empty already, and so drop their history too.

@@ -42,11 +42,34 @@ pub fn papers(exam: Exam, found: [Versions]) -> List<Paper>? {
 
   if exam.questions.is_empty() { return none }
   var made = List<Paper>()
-  for version in exam.versions() { made.push(try paper_for(version, exam, found)) }
+  for done, version in exam.versions() {
+    invariant made.size == done and every at, paper in made {
+      Int(paper.version) == at and every i, question in paper.questions {
+        question.sketch == questions[i].figure_of(paper.version, found)
+      }
+    }
+
+    made.push(try paper_for(version, exam, found))
+  }
+
   made
 }
 
 fn paper_for(version: Version, exam: Exam, found: [Versions]) -> Paper? {
+  claim (result is not none)
+    == every question in exam.questions { question.figure_of(version, found) is not none }
+
+  claim if result is some(paper) {
+    paper.version == version
+      and paper.marks() == exam.marks()
+      and paper.questions.size == exam.questions.size
+      and every i, question in paper.questions {
+        identical(question.asked, exam.questions[i].asked)
+          and is_version_of(question.sketch, exam.questions[i].sketch)
+          and question.sketch == exam.questions[i].figure_of(version, found)
+      }
+  }
+
   var questions = List<Question>()
   for question in exam.questions { questions.push(try question.in_version(version, found)) }
   Paper { title: exam.title, version, questions }

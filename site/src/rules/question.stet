@@ -93,9 +93,15 @@ pub fn Question.in_version(self, version: Version, found: [Versions]) -> Questio
     == (version == :a or (@versions_in(found)?.sketches.size else 0) > Int(version))
   claim if result is some(set) { set.id == @id and identical(set.asked, @asked) }
   claim if result is some(set) { versions.is_version_of(set.sketch, @sketch) }
+  claim if result is some(set) { set.sketch == @figure_of(version, found) }
 
   if version == :a { return self }
   Question { ..self, sketch: try (try @versions_in(found)).sketches.get(Int(version)) }
+}
+
+pub spec fn Question.figure_of(self, version: Version, found: [Versions]) -> Sketch? {
+  if version == :a { return @sketch }
+  (try @versions_in(found)).sketches.get(Int(version))
 }
 
 // In the order that they're numbered.

@@ -37,6 +37,8 @@ pub spec fn is_version_of(sketch: Sketch, original: Sketch) -> Bool {
 
 // This checks `are_apart`, and so mustn't call it.
 pub spec fn defeat_copying(a: Sketch, b: Sketch) -> Bool {
+  opaque
+
   every blank: Blank {
     (ours, theirs) = (blank.value(a.solve()), blank.value(b.solve()))
     if is_nothing(ours) or is_nothing(theirs) { ours == theirs } else { ours != theirs }
@@ -61,16 +63,16 @@ pub fn Versions.followed_by(self, sketch: Sketch) -> Versions? {
   claim if result is some(more) { more.sketches == @sketches + [sketch] }
 
   solution = sketch.solve()
-  if @sketches.size == 3 or not is_fair(solution, @original().solve()) { return none }
+  if @sketches.size == 3 or not is_fair(sketch, @original()) { return none }
   if not @sketches.all(earlier => are_apart(earlier.solve(), solution)) { return none }
   Versions { sketches: @sketches + [sketch] }
 }
 
 // Whether a figure is ready, asks the same sort of question as the original, and is as hard.
-pub fn is_fair(solution: Solution, original: Solution) -> Bool {
-  claim if result { is_version_of(solution.sketch, original.sketch) }
+fn is_fair(ours: Sketch, theirs: Sketch) -> Bool {
+  claim if result { is_version_of(ours, theirs) }
 
-  (ours, theirs) = (solution.sketch, original.sketch)
+  (solution, original) = (ours.solve(), theirs.solve())
   ours.policy.kind == theirs.policy.kind
     and ours.policy.is_auctioned == theirs.policy.is_auctioned
     and ours.axes == theirs.axes
