@@ -1,0 +1,161 @@
+#!/usr/bin/env node
+// Sets the largest exam in the built site, saves its two files, and prints each on A4 and Letter.
+// A page test has no sheets of paper, so this drives Chromium itself.
+import assert from "node:assert/strict";
+import { spawn } from "node:child_process";
+import fs from "node:fs";
+import http from "node:http";
+import os from "node:os";
+import path from "node:path";
+import { setTimeout as sleep } from "node:timers/promises";
+
+const types = { ".html": "text/html", ".css": "text/css", ".js": "text/javascript" };
+const server = http.createServer((request, response) => {
+  const file = path.join(process.env.SITE, request.url === "/" ? "index.html" : request.url);
+  response.setHeader("content-type", types[path.extname(file)] ?? "application/octet-stream");
+  fs.readFile(file, (error, body) => response.writeHead(error ? 404 : 200).end(body));
+});
+await new Promise(done => server.listen(0, "127.0.0.1", done));
+
+const folder = fs.mkdtempSync(path.join(os.tmpdir(), "printing-"));
+const browser = spawn(
+  process.env.CHROME_PATH ?? "chromium",
+  ["--headless", "--no-sandbox", "--remote-debugging-pipe", `--user-data-dir=${folder}/profile`],
+  { stdio: ["ignore", "ignore", "ignore", "pipe", "pipe"], timeout: 300_000 },
+);
+
+const replies = new Map();
+let unread = "";
+browser.stdio[4].setEncoding("utf8").on("data", text => {
+  const messages = (unread + text).split("\0");
+  unread = messages.pop();
+  for (const message of messages.map(it => JSON.parse(it))) replies.get(message.id)?.(message);
+});
+
+let sessionId;
+async function send(method, params = {}) {
+  const id = replies.size + 1;
+  browser.stdio[3].write(`${JSON.stringify({ id, method, params, sessionId })}\0`);
+  const { result, error } = await new Promise(done => replies.set(id, done));
+  assert.ok(!error && !result.exceptionDetails, JSON.stringify(error ?? result.exceptionDetails));
+  return result;
+}
+
+async function inPage(code, ...values) {
+  const expression = `(${code})(...${JSON.stringify(values)})`;
+  return (await send("Runtime.evaluate", { expression, returnByValue: true })).result.value;
+}
+
+async function until(what, isDone) {
+  for (let tries = 0; !(await isDone()); tries++) {
+    assert.ok(tries < 3000, `gave up waiting for ${what}`);
+    await sleep(20);
+  }
+}
+
+function click(words) {
+  return until(words, () => inPage(text => {
+    const button = [...document.querySelectorAll("button:enabled")]
+      .find(it => it.checkVisibility() && it.textContent.startsWith(text));
+    button?.click();
+    return button !== undefined;
+  }, words));
+}
+
+// All eight examples as they start, and two more that ask all 27 blanks.
+async function saveLargestExam() {
+  await send("Page.navigate", { url: `http://127.0.0.1:${server.address().port}/` });
+  for (const title of [
+    "The market for coffee", "A subsidy", "Rent", "A generous", "A minimum", "A quota", "A tax on",
+    "Concert", "Rent", "A minimum",
+  ]) {
+    for (const words of ["Examples", title, "Add to exam"]) await click(words);
+  }
+
+  await click("Exam");
+  for (const question of ["9. ", "10. "]) {
+    await click(question);
+    await until("every blank", () => inPage(name => {
+      if (!document.querySelector(".preview h2").textContent.includes(name)) return false;
+      const box = document.querySelector(".choice [type=checkbox]:not(:checked)");
+      box?.click();
+      return box === null;
+    }, `Question ${parseInt(question)} `));
+  }
+
+  for (const words of ["Three", "Save the papers", "Save the keys"]) await click(words);
+}
+
+// Lays a link over each thing that must stay whole. A PDF lists each piece of a link on its page.
+function layLinks() {
+  const things = [...document.querySelectorAll("section > h2, section > svg, section > p, .part")];
+  for (const [index, thing] of things.entries()) {
+    const box = document.createElement("div");
+    thing.replaceWith(box);
+    box.style.position = "relative";
+    box.append(thing);
+    box.insertAdjacentHTML(
+      "beforeend",
+      `<a href="https://example.com/${index}" style="position: absolute; inset: 0"></a>`,
+    );
+  }
+
+  const sums = [...document.querySelectorAll(".sum")];
+  return {
+    tags: things.map(it => it.localName),
+    parts: document.querySelectorAll(".part").length,
+    isCut: [document.documentElement, ...things].some(it => it.scrollWidth > it.clientWidth + 1),
+    brokenSums: sums.filter(it => it.getClientRects().length !== 1).length,
+  };
+}
+
+// For each link, the pages that it's on.
+function pagesOfLinks(pdf) {
+  const objects = new Map([...pdf.matchAll(/(\d+) 0 obj\n(.*?)endobj/gs)].map(it => [it[1], it[2]]));
+  const pages = [...objects.values()].filter(it => /\/Type \/Page\b/.test(it));
+  const found = [];
+  for (const [number, page] of pages.entries()) {
+    for (const [, id] of (page.match(/\/Annots \[(.*?)\]/s)?.[1] ?? "").matchAll(/(\d+) 0 R/g)) {
+      (found[objects.get(id).match(/example\.com\/(\d+)/)[1]] ??= []).push(number);
+    }
+  }
+
+  return found;
+}
+
+async function checkPrinting(contents) {
+  const file = `${folder}/Supply and demand exam (${contents}).html`;
+  await until(`the ${contents}`, () => fs.existsSync(file));
+  await send("Page.navigate", { url: `file://${file}` });
+  await until("the file to load", () => inPage(
+    name => document.title.includes(name) && document.readyState === "complete",
+    contents,
+  ));
+
+  const { tags, parts, isCut, brokenSums } = await inPage(layLinks);
+  assert.deepEqual({ parts, isCut, brokenSums }, { parts: 3 * (59 + 2 * 27), isCut: false, brokenSums: 0 });
+  for (const [paperWidth, paperHeight] of [[8.27, 11.69], [8.5, 11]]) {
+    const { data } = await send("Page.printToPDF", { paperWidth, paperHeight });
+    const pages = pagesOfLinks(Buffer.from(data, "base64").toString("latin1"));
+    for (const [at, tag] of tags.entries()) {
+      const where = `${tag} ${at} of the ${contents}, on paper ${paperHeight} inches high`;
+      assert.equal(pages[at]?.length, 1, `${where}, is split or missing`);
+      if (tag === "h2" && at > 0) assert.ok(pages[at][0] > pages[at - 1][0], `${where}, starts no page`);
+      if (tag === "svg") assert.equal(pages[at][0], pages[at - 1][0], `${where}, left its heading`);
+    }
+  }
+}
+
+try {
+  await send("Browser.setDownloadBehavior", { behavior: "allow", downloadPath: folder });
+  const { targetId } = await send("Target.createTarget", { url: "about:blank" });
+  ({ sessionId } = await send("Target.attachToTarget", { targetId, flatten: true }));
+  await saveLargestExam();
+  await until("both files", () => fs.readdirSync(folder).filter(it => it.endsWith(".html")).length === 2);
+  for (const contents of ["papers", "keys"]) await checkPrinting(contents);
+} finally {
+  browser.kill();
+  server.close();
+  await new Promise(done => browser.on("close", done));
+  fs.rmSync(folder, { recursive: true, force: true, maxRetries: 5 });
+}
