@@ -204,3 +204,10 @@ test "random use of an exam breaks nothing" {
   tab.click("Three")
   tab.run_random_steps(80)
 }
+
+test "a question that's opened from far down the list shows its figure" {
+  set_time_limit(120s)
+  tab = open_exam(exam_of(List.filled(10, example("Rent"))))
+  tab.click("Open question 10")
+  expect tab.bounding_box(css(".board")).y > 0.0
+}

@@ -12,7 +12,11 @@ pub var showing = Screen.sketch
 pub live can_undo = if @showing == :exam { exam_workspace.can_undo } else { workspace.can_undo }
 pub live can_redo = if @showing == :exam { exam_workspace.can_redo } else { workspace.can_redo }
 
-pub fn show(screen: Screen) { @showing = screen }
+// Each starts at its top, even if it's opened from far down the other.
+pub fn show(screen: Screen) {
+  if screen != @showing { Window.scroll_to("top") }
+  @showing = screen
+}
 
 pub fn step_back() {
   if @showing == :exam { exam_workspace.step_back() } else { workspace.step_back() }

@@ -80,3 +80,14 @@ test "a question that has too few versions is named, until fewer are picked" {
   expect tab.count(css(".too-few")) == 0
     and part_answers(tab) == "100 | $10 | $10 | $0 | $0 | $0 | $0"
 }
+
+test "the buttons for saving stay put when a search ends" {
+  set_time_limit(120s)
+  tab = open_exam(three_questions())
+  tab.resize(each(1280, 360), 2000)
+  before = tab.bounding_box("Save the keys").y
+  tab.click("Three")
+  expect tab.count(css(".spinner")) == 1 and tab.bounding_box("Save the keys").y == before
+  await_versions(tab)
+  expect tab.bounding_box("Save the keys").y == before
+}

@@ -4,3 +4,4 @@
 }
 
 .viewed { display: flex; flex-direction: column; gap: 0.85rem; min-width: 0 }
+.empty { order: -1; align-items: center }

@@ -11,7 +11,7 @@ pub view ExamScreen(edit look: Look) {
   var version = Version.a
 
   <main class="exam">
-    <aside><ExamPanel/><VersionsPanel/><SavingPanel look={edit @look}/></aside>
+    <aside class="screen-only"><ExamPanel/><VersionsPanel/><SavingPanel look={edit @look}/></aside>
     if exam_workspace.current.questions.get(exam_workspace.viewed) is some(question) {
       <div class="viewed" key={question.id}>
         <QuestionPanels

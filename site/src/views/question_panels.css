@@ -13,6 +13,7 @@ h2 small { font-family: var(--font-sans); font-size: 0.8em; font-weight: normal 
   gap: 0.2rem 0.5rem;
   min-width: min(11.5rem, 16vw);
   min-height: 2.3rem;
+  text-align: start;
 }
 
 .choice label { min-width: 5.6rem }

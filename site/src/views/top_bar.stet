@@ -12,7 +12,7 @@ import ./exam_panel { AddToExam }
 import ./export_menu { ExportMenu }
 
 pub view TopBar(look: Look) {
-  <header class="screen-only">
+  <header id="top" class="screen-only">
     <h1>
       <img src="/icon.svg" alt=""/>
       "Supply and Demand Sketcher"

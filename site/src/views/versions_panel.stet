@@ -28,10 +28,13 @@ pub view VersionsPanel() {
       </div>
     </header>
     <div class="progress" role="status">
-      if not version_finder.waiting.is_empty() {
+      // There's always one line here, so that the buttons below don't jump when a search ends.
+      if version_finder.waiting.is_empty() {
+        <p class="muted">"Each version gets its own numbers."</p>
+      } else {
         <p class="muted">
           <span class="spinner"></span>
-          " Finding versions, with {version_finder.waiting.size.with_noun("question", "questions")} to go…"
+          " Finding versions, with {version_finder.waiting.size} to go…"
         </p>
       }
       for at, question in exam.questions key question.id {
