@@ -16,6 +16,7 @@ const server = http.createServer((request, response) => {
   fs.readFile(file, (error, body) => response.writeHead(error ? 404 : 200).end(body));
 });
 await new Promise(done => server.listen(0, "127.0.0.1", done));
+server.unref();
 
 const folder = fs.mkdtempSync(path.join(os.tmpdir(), "printing-"));
 const browser = spawn(
@@ -111,7 +112,8 @@ function layLinks() {
 
 // For each link, the pages that it's on.
 function pagesOfLinks(pdf) {
-  const objects = new Map([...pdf.matchAll(/(\d+) 0 obj\n(.*?)endobj/gs)].map(it => [it[1], it[2]]));
+  const listed = [...pdf.matchAll(/(\d+) 0 obj\n(.*?)endobj/gs)];
+  const objects = new Map(listed.map(([, id, body]) => [id, body]));
   const pages = [...objects.values()].filter(it => /\/Type \/Page\b/.test(it));
   const found = [];
   for (const [number, page] of pages.entries()) {
@@ -125,7 +127,6 @@ function pagesOfLinks(pdf) {
 
 async function checkPrinting(contents) {
   const file = `${folder}/Supply and demand exam (${contents}).html`;
-  await until(`the ${contents}`, () => fs.existsSync(file));
   await send("Page.navigate", { url: `file://${file}` });
   await until("the file to load", () => inPage(
     name => document.title.includes(name) && document.readyState === "complete",
@@ -133,15 +134,17 @@ async function checkPrinting(contents) {
   ));
 
   const { tags, parts, isCut, brokenSums } = await inPage(layLinks);
-  assert.deepEqual({ parts, isCut, brokenSums }, { parts: 3 * (59 + 2 * 27), isCut: false, brokenSums: 0 });
+  assert.equal(parts, 3 * (59 + 2 * 27));
+  assert.deepEqual({ isCut, brokenSums }, { isCut: false, brokenSums: 0 });
   for (const [paperWidth, paperHeight] of [[8.27, 11.69], [8.5, 11]]) {
     const { data } = await send("Page.printToPDF", { paperWidth, paperHeight });
     const pages = pagesOfLinks(Buffer.from(data, "base64").toString("latin1"));
     for (const [at, tag] of tags.entries()) {
       const where = `${tag} ${at} of the ${contents}, on paper ${paperHeight} inches high`;
       assert.equal(pages[at]?.length, 1, `${where}, is split or missing`);
-      if (tag === "h2" && at > 0) assert.ok(pages[at][0] > pages[at - 1][0], `${where}, starts no page`);
-      if (tag === "svg") assert.equal(pages[at][0], pages[at - 1][0], `${where}, left its heading`);
+      const startsPage = at === 0 || pages[at][0] > pages[at - 1][0];
+      if (tag === "h2") assert.ok(startsPage, `${where}, starts no page`);
+      if (tag === "svg") assert.ok(!startsPage, `${where}, has left its heading`);
     }
   }
 }
@@ -151,7 +154,8 @@ try {
   const { targetId } = await send("Target.createTarget", { url: "about:blank" });
   ({ sessionId } = await send("Target.attachToTarget", { targetId, flatten: true }));
   await saveLargestExam();
-  await until("both files", () => fs.readdirSync(folder).filter(it => it.endsWith(".html")).length === 2);
+  const saved = () => fs.readdirSync(folder).filter(it => it.endsWith(".html"));
+  await until("both files", () => saved().length === 2);
   for (const contents of ["papers", "keys"]) await checkPrinting(contents);
 } finally {
   browser.kill();

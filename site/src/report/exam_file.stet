@@ -42,7 +42,8 @@ fn section(paper: Paper, at: Size, look: Look) -> Html {
   """
     <section>
     {top}
-    <h2>Question {at + 1} <span>{version_name(paper, look)} · {in_marks(question.marks())}</span></h2>
+    <h2>Question {at + 1}
+    <span>{version_name(paper, look)} · {in_marks(question.marks())}</span></h2>
     {svg.write(figure.draw(solution, look))}
     {remarks.map(paragraph)}
     {parts.written(question, at + 1).map(it => part(it, look))}

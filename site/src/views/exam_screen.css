@@ -1,4 +1,4 @@
-/* The list comes first on a phone, and on the right where there's room, as the sketch's controls do. */
+/* The list comes first on a phone, and is on the right where there's room. */
 @media screen and (width > 58rem) {
   aside { grid-area: 1 / 2; align-self: start }
 }

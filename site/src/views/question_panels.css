@@ -1,5 +1,11 @@
 .preview svg { display: block; width: 100%; max-width: 36rem; margin-inline: auto }
-header { display: flex; flex-wrap: wrap; align-items: center; justify-content: space-between; gap: 0.5rem }
+header {
+  display: flex;
+  flex-wrap: wrap;
+  align-items: center;
+  justify-content: space-between;
+  gap: 0.5rem;
+}
 h2 small { font-family: var(--font-sans); font-size: 0.8em; font-weight: normal }
 
 .choices { --background: var(--card) }
@@ -21,7 +27,12 @@ h2 small { font-family: var(--font-sans); font-size: 0.8em; font-weight: normal 
 .choice .input input { min-width: 0; padding-inline: 0; text-align: end; font-weight: 600 }
 
 .parts { display: grid; gap: 0.7rem; margin: 0; padding: 0 }
-.parts li { display: grid; grid-template-columns: 2.6rem minmax(0, 1fr) auto; gap: 0.5rem; margin: 0 }
+.parts li {
+  display: grid;
+  grid-template-columns: 2.6rem minmax(0, 1fr) auto;
+  gap: 0.5rem;
+  margin: 0;
+}
 .note { font-size: 0.93em }
 
 /* On a phone each row is a card, and each of its blanks takes a line. */
