@@ -52,3 +52,16 @@ test "a link can have ten questions, and no more" {
   text = json.fill(`{"title":"","version_count":1,"questions":?}`, questions)
   expect (read(link_to(text)) is none) == (count == 11)
 }
+
+test "an exam that was saved before figures could be swapped is read, and written the same" {
+  saved = `{"title":"","questions":[{"id":0,"sketch":{"demand":{"side":"demand","corners":[`
+    + `{"column":0,"row":20},{"column":20,"row":0}]},"supply":{"side":"supply","corners":[`
+    + `{"column":0,"row":4},{"column":16,"row":20}]},`
+    + `"axes":{"quantity":"to_200","price":"to_2000"},`
+    + `"policy":{"kind":"ceiling","amount":80000,"is_auctioned":false},`
+    + `"wording":{"title":"Rent control","price_axis":"Monthly rent",`
+    + `"quantity_axis":"Apartments","currency":"dollar"}},`
+    + `"asked":[[{"column":"policy","measure":"lost"},2]]}],"version_count":3}`
+  opened = read(link_to(saved)) else panic("it keeps the rules")
+  expect opened.questions[0].sketch == example("Rent") and json.encode(opened) == saved
+}
