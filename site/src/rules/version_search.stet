@@ -1,8 +1,9 @@
 // Looks for a question's versions B and C. It only proposes figures, and Versions decides.
 //
-// Versions aren't saved, so this has to find the same ones every time, in every browser. It counts
-// its tries and not the time, and uses only whole numbers and a fixed seed. A change to what it
-// finds would part the keys that teachers print from the papers that they've already printed.
+// Versions aren't saved until one is swapped, so `find` has to give the same ones every time, in
+// every browser. It counts its tries and not the time, and uses only whole numbers and a fixed
+// seed. A change to what it finds would part the keys that teachers print from the papers that
+// they've already printed.
 import random { Rng }
 import ./curve { Curve }
 import ./grid { Axes, Units }
@@ -14,7 +15,7 @@ import ./schedule { Schedule }
 import ./sketch { Sketch }
 import ./solution { Solution }
 import ./tidy { is_tidy }
-import ./versions { Versions, is_on_column, is_on_gridlines, is_on_row }
+import ./versions { Version, Versions, is_on_column, is_on_gridlines, is_on_row }
 
 // Each round draws some curves for each side, and pairs every demand with every supply.
 const rounds = 400
@@ -35,9 +36,7 @@ pub fn find(original: Sketch) -> Versions {
   var rng = random.new(1), tried = Set<Sketch>(), with_b = List<Versions>()
   for round in 0..rounds {
     if tried.size >= max_tries { break }
-
-    // The early rounds stay close to what she drew.
-    reach = 2 + min(round / 4, round % 8)
+    reach = reach_in(round)
     for curves in promising_curves(solution, reach, edit rng) {
       if not tried.add(curves) { continue }
       for sketch in with_promising_amounts(curves, solution, reach) {
@@ -53,6 +52,30 @@ pub fn find(original: Sketch) -> Versions {
 
   with_b.first() else only_a
 }
+
+// Looks for a figure that can be swapped for one of these versions.
+pub fn find_another(current: Versions, version: Version) -> Sketch? {
+  claim if result is some(sketch) { current.swapped(version, sketch) is not none }
+
+  // Each press has its own seed, so that it needn't go past all that the earlier ones found.
+  var rng = random.new(2 + current.passed_over.size), tried = Set<Sketch>()
+  solution = current.original().solve()
+  for round in 0..rounds {
+    if tried.size >= max_tries { break }
+    reach = reach_in(round)
+    for curves in promising_curves(solution, reach, edit rng) {
+      if not tried.add(curves) { continue }
+      for sketch in with_promising_amounts(curves, solution, reach) {
+        if current.swapped(version, sketch) is not none { return sketch }
+      }
+    }
+  }
+
+  none
+}
+
+// The early rounds stay close to what she drew.
+fn reach_in(round: Int) -> Int { 2 + min(round / 4, round % 8) }
 
 // `bends` has the quantities at which an area's working would go on to another line.
 data Variant { curve: Curve, schedule: Schedule, bends: List<Units> }

@@ -127,3 +127,43 @@ test "every example has three versions under every policy, and they're the ones 
 
   expect checksum == 882_119_077
 }
+
+fn printed_areas(sketch: Sketch) -> List<(Text, Text)> {
+  rows = answers.rows(sketch.solve()).filter(row => row.measure.share is not none)
+  rows.map(row => (row.before.value, row.after.value))
+}
+
+// Presses on each of these versions in turn, and returns how many presses found a figure.
+fn count_swaps(original: Sketch, presses: [Version]) -> Int {
+  var current = find(original), count = 0
+  var seen = current.sketches.map(it => printed_areas(it))
+  for version in presses {
+    sketch = find_another(current, version) else continue
+    var expected = copy current.sketches
+    expected[Int(version)] = sketch
+    current = current.swapped(version, sketch) else panic("the search checks what it finds")
+    expect current.sketches == expected and not seen.has(printed_areas(sketch))
+    expect_fair(current.sketches)
+    seen.push(printed_areas(sketch))
+    count += 1
+  }
+
+  count
+}
+
+test "every example has other figures for B and for C, which are fair and never come back" {
+  set_time_limit(120s)
+  expect count_swaps(examples.all()[each(0..8)], [:c, :c, :b, :c, :b, :b]) == 6
+}
+
+test "the other figures for any ready one are fair, and never come back" (generated: AnySketch) {
+  set_time_limit(5m)
+  if tidy.suggested_amounts(generated.sketch()).first() is some(original) {
+    _ = count_swaps(original, [:b, :c, :b])
+  }
+}
+
+test "presses in a row run out of figures, and don't start over" {
+  set_time_limit(5m)
+  expect count_swaps(example("Rent"), List.filled(23, Version.c)) == 21
+}

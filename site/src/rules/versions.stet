@@ -2,7 +2,7 @@
 import ./blanks { Blank, Column, Measure, Value }
 import ./curve { Curve }
 import ./grid { Axes }
-import ./money { Price, from_cents }
+import ./money { Price, from_cents, ticks_per_cent }
 import ./outcome { Share }
 import ./sketch { Sketch }
 import ./solution { Solution }
@@ -15,8 +15,20 @@ pub table Version | letter: Str {
   c               | "C"
 }
 
-// A comes first, as it was drawn.
-pub type Versions { pub readonly sketches: List<Sketch> }
+// A figure's gains, net revenue and lost value, without its policy and with it. They're in cents,
+// which keeps a link short, and is exact for a figure that's ready.
+pub data Areas { free: List<Int>, policy: List<Int> }
+
+pub fn areas_of(sketch: Sketch) -> Areas {
+  solution = sketch.solve()
+  Areas {
+    free: Share.all.map(share => solution.free.of(share) / ticks_per_cent),
+    policy: Share.all.map(share => solution.outcome.of(share) / ticks_per_cent),
+  }
+}
+
+// A comes first, as it was drawn. `passed_over` stands for the figures that were swapped out.
+pub type Versions { pub readonly sketches: List<Sketch>, pub readonly passed_over: List<Areas> }
   claim 1 <= @sketches.size <= 3
   claim every sketch in @sketches { is_version_of(sketch, @sketches[0]) }
   claim every later in 0..@sketches.size {
@@ -53,7 +65,18 @@ pub fn Versions.new(original: Sketch) -> Versions {
   require is_tidy(original.solve())
   claim result.sketches == [original]
 
-  Versions { sketches: [original] }
+  Versions { sketches: [original], passed_over: [] }
+}
+
+// Returns none unless the first is ready, and each of the others can follow those before it.
+fn Versions.of(sketches: [Sketch], passed_over: [Areas]) -> Versions? {
+  claim if result is some(all) { all.sketches == sketches and all.passed_over == passed_over }
+
+  original = try sketches.first()
+  if not is_tidy(original.solve()) { return none }
+  var all = Versions(original)
+  for sketch in sketches[1..] { all = try all.followed_by(sketch) }
+  Versions { ..all, passed_over }
 }
 
 pub fn Versions.original(self) -> read Sketch { @sketches[0] }
@@ -65,7 +88,32 @@ pub fn Versions.followed_by(self, sketch: Sketch) -> Versions? {
   solution = sketch.solve()
   if @sketches.size == 3 or not is_fair(sketch, @original()) { return none }
   if not @sketches.all(earlier => are_apart(earlier.solve(), solution)) { return none }
-  Versions { sketches: @sketches + [sketch] }
+  Versions { ..copy self, sketches: copy @sketches + [sketch] }
+}
+
+// Returns none unless the sketch can take the place of that version, and has areas that are new.
+pub fn Versions.swapped(self, version: Version, sketch: Sketch) -> Versions? {
+  spec at = Int(version)
+  claim if result is some(after) {
+    1 <= at < @sketches.size
+      and after.sketches.size == @sketches.size
+      and every i, before in @sketches {
+        after.sketches[i] == if i == at { sketch } else { before }
+      }
+  }
+
+  // The figure that goes is remembered with the earlier ones, and the new one is like none of them.
+  claim if result is some(after) {
+    after.passed_over == @passed_over + [areas_of(@sketches[at])]
+      and not after.passed_over.has(areas_of(sketch))
+  }
+
+  if version == :a { return none }
+  passed_over = @passed_over + [areas_of(try @sketches.get(Int(version)))]
+  if passed_over.has(areas_of(sketch)) { return none }
+  var sketches = copy @sketches
+  sketches[Int(version)] = sketch
+  Versions.of(sketches, passed_over)
 }
 
 // Whether a figure is ready, asks the same sort of question as the original, and is as hard.

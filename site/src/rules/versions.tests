@@ -80,3 +80,39 @@ test "a version's pieces are flat, upright or sloping as the original's are" {
     expect not can_follow(bent, wider().with_curve(demand([(0, 19), (14, 5), (end.0, end.1)])))
   }
 }
+
+// These cross at 70 units and $10.
+fn widest() -> Sketch { straight(17, (20, 7), 3, (20, 13)) }
+
+fn versions_of(sketches: [Sketch]) -> Versions {
+  Versions.of(sketches, []) else panic("those aren't versions of one question")
+}
+
+test "a swap puts a figure in one version's place, and the one that went can't come back" {
+  (a, b, other) = (textbook(:free, 0), wider(), widest())
+  after = versions_of([a, b]).swapped(:b, other) else panic("every answer differs")
+  expect after.sketches == [a, other]
+  expect after.passed_over
+    == [Areas { free: [36_000, 18_000, 0, 0], policy: [36_000, 18_000, 0, 0] }]
+  expect after.swapped(:b, each(a, b, other)) is none
+}
+
+test "neither version A nor one that wasn't found can be swapped" {
+  expect versions_of([textbook(:free, 0), wider()]).swapped(each(Version.a, Version.c), widest())
+    is none
+}
+
+test "a figure with other corners and prices, but the same areas, is no swap" {
+  (a, lower) = (textbook(:free, 0), straight(18, (18, 0), 0, (20, 10)))
+  expect versions_of([a, widest()]).swapped(:b, lower) is not none
+  expect versions_of([a, wider()]).swapped(:b, lower) is none
+}
+
+test "a swapped figure has no answer in common with the other version, before it or after it" {
+  // Only its price is the same as the widest's.
+  (a, clashing) = (textbook(:free, 0), straight(18, (18, 0), 6, (20, 16)))
+  expect versions_of([a, wider()]).swapped(:b, clashing) is not none
+  expect versions_of([a, wider(), widest()]).swapped(:b, clashing) is none
+  expect versions_of([a, widest(), wider()]).swapped(:c, clashing) is none
+  expect versions_of([a, wider(), widest()]).swapped(:c, clashing) is not none
+}
