@@ -3,7 +3,7 @@ import json { Json }
 import ./question { Question, Refusal }
 import ./sketch { Sketch }
 import ./tidy { is_tidy }
-import ./versions { Version }
+import ./versions { Version, Versions }
 
 pub const max_questions = 10
 
@@ -59,6 +59,34 @@ pub fn Exam.update(edit self, question: Question) {
   }
 
   if @position_of(question.id) is some(at) { @questions[at] = question }
+}
+
+// A press of "Try another", with the versions that its question had at the time.
+pub data Press { id: Int, version: Version, versions: Versions }
+
+// The search takes time, and the exam may have moved on.
+pub fn Exam.is_waiting_for(self, press: Press, found: [Versions]) -> Bool {
+  at = @position_of(press.id) else return false
+  Int(press.version) < @version_count and @questions[at].versions_in(found) == press.versions
+}
+
+// Answers a press with a figure, unless it has come too late or doesn't fit.
+pub fn Exam.swap(edit self, press: Press, sketch: Sketch, found: [Versions]) {
+  spec is_made =
+    old @is_waiting_for(press, found) and press.versions.swapped(press.version, sketch) is not none
+  claim @title == old @title and @version_count == old @version_count
+  claim @questions.size == old @questions.size
+  claim every i, before in old @questions {
+    if is_made and before.id == press.id {
+      @questions[i].is_swap_of(before, press.version, sketch, found)
+    } else {
+      identical(@questions[i], before)
+    }
+  }
+
+  if not @is_waiting_for(press, found) { return }
+  at = @position_of(press.id) else return
+  @questions[at] = @questions[at].swapped(press.version, sketch, found) else return
 }
 
 pub fn Exam.remove(edit self, id: Int) {

@@ -1,6 +1,8 @@
 import ./blanks { Blank }
 import ./question { Marks }
-import ./samples { exam_of, example, textbook, three_questions }
+import ./samples { exam_of, example, textbook, three_questions, try_another, versions_found }
+import ./versions
+import ./sketch
 
 test "a link brings back the same exam" (title: Text, count: exam.VersionCount, marks: Marks) {
   var original = three_questions()
@@ -64,4 +66,35 @@ test "an exam that was saved before figures could be swapped is read, and writte
     + `"asked":[[{"column":"policy","measure":"lost"},2]]}],"version_count":3}`
   opened = read(link_to(saved)) else panic("it keeps the rules")
   expect opened.questions[0].sketch == example("Rent") and json.encode(opened) == saved
+}
+
+fn with_swaps() -> Exam {
+  var built = three_questions()
+  built.set_version_count(3)
+  found = versions_found(built)
+  for version in [versions.Version.c, :b, :c] { try_another(edit built, 1, version, found) }
+  built
+}
+
+test "a link brings back the figures that were picked, and those that were passed over" {
+  expect with_swaps().questions[1].picked?.passed_over.size == 3
+  expect read(write(with_swaps())) == with_swaps()
+}
+
+test "a link is refused if its picked figures aren't versions of their question" {
+  picked = with_swaps().questions[1].picked else panic("it has had swaps")
+  [a, b, c] = picked.sketches else panic("it has three")
+  bad: List<sketch.Sketch> = each(
+    [],
+    [a, b, b],
+    [a, b, a],
+    [a, b, c, c],
+    [b, a, c],
+    [a, b, c.with_amount(c.policy.amount + 1)],
+    [a, b, c.with_wording(sketch.Wording {})],
+    [a.with_amount(1)],
+  )
+
+  (text, good) = (json.encode(with_swaps()), json.encode([a, b, c]))
+  expect text.contains(good) and read(link_to(text.replace(good, json.encode(bad)))) is none
 }

@@ -12,14 +12,17 @@ pub data Part { blank: Blank, marks: Marks }
 
 pub type Refusal = not_ready(Readiness) | exam_is_full | no_answer | only_part
 
-// `id` tells it from the exam's other questions, wherever it's moved.
+// `id` tells it from the exam's other questions, wherever it's moved. `picked` is none until a
+// figure is swapped, and then has all its versions.
 pub type Question {
   pub readonly id: Int,
   pub readonly sketch: Sketch,
   pub readonly asked: Map<Blank, Marks>,
+  pub readonly picked: Versions? = none,
 }
   claim is_tidy(@sketch.solve())
   claim @asked.size >= 1 and all_have_answers(@asked, @sketch.solve())
+  claim if @picked is some(kept) { kept.original() == @sketch }
 
 pub Question is Json
 
@@ -34,7 +37,9 @@ pub fn starting_marks(blank: Blank) -> Marks {
 // It starts with the policy's column, or else the free market's, without Total.
 pub fn Question.new(id: Int, sketch: Sketch) -> Question {
   claim succeeds == is_tidy(sketch.solve())
-  claim if succeeds { result.id == id and result.sketch == sketch }
+  claim if succeeds {
+    result.id == id and result.sketch == sketch and result.picked is none
+  }
 
   solution = sketch.solve()
   if not is_tidy(solution) { fail Refusal.not_ready(tidy.readiness(solution)) }
@@ -55,16 +60,22 @@ pub fn Question.replaced(self, sketch: Sketch) -> Question {
   claim succeeds == is_tidy(sketch.solve())
   claim if succeeds { result.id == @id and result.sketch == sketch }
   claim if succeeds and can_keep { identical(result.asked, @asked) }
+  claim if succeeds {
+    result.picked == if sketch == @sketch { @picked } else { none }
+  }
 
+  if sketch == @sketch { return self }
   fresh = Question(@id, sketch)
   is_kept = sketch.policy.kind == @sketch.policy.kind and all_have_answers(@asked, sketch.solve())
-  if is_kept { Question { ..self, sketch } } else { fresh }
+  if is_kept { Question { ..self, sketch, picked: none } } else { fresh }
 }
 
 // Adds a part, or changes its marks.
 pub fn Question.asking(self, blank: Blank, marks: Marks) -> Question {
   claim succeeds == blank.has_answer(@sketch.solve())
-  claim if succeeds { result.id == @id and result.sketch == @sketch }
+  claim if succeeds {
+    result.id == @id and result.sketch == @sketch and result.picked == @picked
+  }
 
   if not blank.has_answer(@sketch.solve()) { fail Refusal.no_answer }
   var asked = copy @asked
@@ -74,7 +85,9 @@ pub fn Question.asking(self, blank: Blank, marks: Marks) -> Question {
 
 pub fn Question.without(self, blank: Blank) -> Question {
   claim fails == (@asked.size == 1 and @asked.has(blank))
-  claim if succeeds { result.id == @id and result.sketch == @sketch }
+  claim if succeeds {
+    result.id == @id and result.sketch == @sketch and result.picked == @picked
+  }
 
   var asked = copy @asked
   _ = asked.swap_remove(blank)
@@ -84,7 +97,32 @@ pub fn Question.without(self, blank: Blank) -> Question {
 
 // `found` has the results of the searches so far, for any figures.
 pub fn Question.versions_in(self, found: [Versions]) -> read Versions? {
+  if @picked is some(kept) { return kept }
   found.first_where(versions => versions.original() == @sketch)
+}
+
+// Returns none unless the sketch can take the place of that version.
+pub fn Question.swapped(self, version: Version, sketch: Sketch, found: [Versions]) -> Question? {
+  claim if result is some(after) { after.is_swap_of(self, version, sketch, found) }
+
+  Question { ..self, picked: try (try @versions_in(found)).swapped(version, sketch) }
+}
+
+// The sketch is now that version's figure, and all else is as it was.
+pub spec fn Question.is_swap_of(
+  self,
+  before: Question,
+  version: Version,
+  sketch: Sketch,
+  found: [Versions],
+) -> Bool {
+  @id == before.id
+    and @sketch == before.sketch
+    and identical(@asked, before.asked)
+    and @figure_of(version, found) == sketch
+    and every other: Version {
+      other == version or @figure_of(other, found) == before.figure_of(other, found)
+    }
 }
 
 // The same parts and marks, on a version's figure. It's none if that hasn't been found.
@@ -96,7 +134,8 @@ pub fn Question.in_version(self, version: Version, found: [Versions]) -> Questio
   claim if result is some(set) { set.sketch == @figure_of(version, found) }
 
   if version == :a { return self }
-  Question { ..self, sketch: try (try @versions_in(found)).sketches.get(Int(version)) }
+  sketch = try (try @versions_in(found)).sketches.get(Int(version))
+  Question { ..self, sketch, picked: none }
 }
 
 pub spec fn Question.figure_of(self, version: Version, found: [Versions]) -> Sketch? {

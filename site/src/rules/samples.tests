@@ -1,12 +1,14 @@
 // Short ways for tests to write curves and markets, and to generate them.
 import ./curve { Curve, Side, max_corners }
-import ./exam { Exam }
+import ./exam { Exam, Press }
 import ./examples
 import ./grid { Axes, Corner, Gridline, Units, squares }
 import ./market { Market, Trade }
 import ./money { Cents, from_cents }
 import ./policy { Kind, Policy }
 import ./sketch { Sketch }
+import ./version_search
+import ./versions { Version, Versions }
 
 pub fn corners(points: [(Gridline, Gridline)]) -> List<Corner> {
   points.map(((column, row)) => Corner { column, row })
@@ -134,4 +136,21 @@ pub fn exam_of(sketches: [Sketch]) -> Exam {
 
 pub fn three_questions() -> Exam {
   exam_of([example("coffee"), example("Rent"), example("bread")])
+}
+
+pub fn versions_found(exam: Exam) -> List<Versions> {
+  exam.questions.map(question => version_search.find(question.sketch))
+}
+
+// A press on the question at that position, and the figure that answers it.
+pub fn press_on(exam: Exam, at: Size, version: Version, found: [Versions]) -> (Press, Sketch) {
+  question = exam.questions[at]
+  current = question.versions_in(found) else panic("it hasn't been searched")
+  sketch = version_search.find_another(current, version) else panic("there's no other figure")
+  (Press { id: question.id, version, versions: current }, sketch)
+}
+
+pub fn try_another(edit exam: Exam, at: Size, version: Version, found: [Versions]) {
+  (press, sketch) = press_on(exam, at, version, found)
+  exam.swap(press, sketch, found)
 }

@@ -35,6 +35,17 @@ pub type Versions { pub readonly sketches: List<Sketch>, pub readonly passed_ove
     every earlier in 0..later { defeat_copying(@sketches[earlier], @sketches[later]) }
   }
 
+pub data Saved { sketches: List<Sketch>, passed_over: List<Areas> }
+
+// Versions that come from a link or from storage go through the same checks as the search's.
+pub Versions is StandIn {
+  fn stand_in(self) -> Saved { Saved { sketches: @sketches, passed_over: @passed_over } }
+
+  fn from_stand_in(take saved: Saved) -> Versions? {
+    Versions.of(saved.sketches, saved.passed_over)
+  }
+}
+
 pub spec fn is_version_of(sketch: Sketch, original: Sketch) -> Bool {
   (ours, theirs) = (sketch.solve(), original.solve())
   is_tidy(ours)
