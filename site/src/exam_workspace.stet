@@ -6,10 +6,13 @@ import extra/undo
 import widgets/dialog
 import widgets/toasts
 import ./rules/blanks { Blank }
-import ./rules/exam { Exam, VersionCount, max_questions }
+import ./rules/exam { Exam, Press, VersionCount, max_questions }
 import ./rules/exam_link
 import ./rules/question { Marks, Question, Refusal, starting_marks }
+import ./rules/sketch { Sketch }
+import ./rules/versions { Versions }
 import ./screens
+import ./version_finder
 import ./workspace
 
 live saved = storage.slot("exam", Exam(), on.outside_change: forget_history())
@@ -89,6 +92,11 @@ pub fn remove(id: Int) {
 
 pub fn move(id: Int, to: Size) { change(it => it.move(id, to)) }
 
+// She may be viewing another question by now, so this doesn't turn back to the one that changes.
+pub fn swap(press: Press, sketch: Sketch, found: [Versions]) {
+  change(it => it.swap(press, sketch, found))
+}
+
 pub fn set_version_count(count: VersionCount) { change(it => it.set_version_count(count)) }
 
 pub fn choose(id: Int, blank: Blank, is_asked: Bool) {
@@ -118,6 +126,8 @@ pub fn retitle(title: Str) {
 }
 
 pub fn step_back() {
+  // A swap that came after this would wipe out Redo.
+  version_finder.stop_looking()
   @saved.read_again()
   var restored = copy @current
   if @history.undo(edit restored) { @saved.set(restored) }
@@ -125,6 +135,7 @@ pub fn step_back() {
 }
 
 pub fn step_forward() {
+  version_finder.stop_looking()
   @saved.read_again()
   var restored = copy @current
   if @history.redo(edit restored) { @saved.set(restored) }
@@ -170,6 +181,7 @@ task open_link {
       toasts.show("This is the link's exam. Undo brings back the one before.")
     }
 
+    version_finder.stop_looking()
     change(it => it = copy linked)
     screens.show(:exam)
   } else {

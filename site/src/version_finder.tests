@@ -1,8 +1,8 @@
-import test_tabs { BrowserTab, css }
+import test_tabs { BrowserTab, TestFile, css, open_tab }
 import ./rules/samples { exam_of, example, level, three_questions }
 import ./views/exam_steps {
-  await_versions, choose_three_parts, open_exam, part_answers, pick_versions, show_exam,
-  view_question,
+  await_versions, choose_three_parts, exam_marks, has_message, open_exam, part_answers,
+  pick_versions, saved_files, show_exam, sizes, view_question,
 }
 import ./views/steps { enter, policy_tag }
 import ./rules/examples
@@ -90,4 +90,160 @@ test "the buttons for saving stay put when a search ends" {
   expect tab.count(css(".spinner")) == 1 and tab.bounding_box("Save the keys").y == before
   await_versions(tab)
   expect tab.bounding_box("Save the keys").y == before
+}
+
+fn view_version(tab: BrowserTab, number: Int, letter: Str) {
+  await_versions(tab)
+  view_question(tab, number)
+  tab.click("Version {letter}")
+}
+
+fn swap(tab: BrowserTab) {
+  tab.click("Try another")
+  await_versions(tab)
+}
+
+fn open_at_rent_c() -> BrowserTab {
+  tab = open_exam(three_questions())
+  pick_versions(tab, "Three")
+  view_version(tab, 2, "C")
+  tab
+}
+
+const first_rent_c = "60 | $1,200 | $1,200 | 20 | $30,000 | $18,000 | $0 | $1,000"
+
+// Demand runs from (0, $1,900) to (190, $0), and supply from (0, $700) to (130, $2,000).
+const second_rent_c = "30 | $1,000 | $1,000 | 60 | $22,500 | $4,500 | $0 | $9,000"
+
+test "Try another gives rent's version C a new figure, and changes nothing else" {
+  set_time_limit(120s)
+  tab = open_at_rent_c()
+  expect part_answers(tab) == first_rent_c
+  others = [1, 3].map(number => answers_by_version(tab, number))
+  view_version(tab, 2, "C")
+  swap(tab)
+  expect part_answers(tab) == second_rent_c and policy_tag(tab) == "Ceiling $1,000"
+  expect answers_by_version(tab, 2) == [
+    "40 | $800 | $800 | 80 | $40,000 | $8,000 | $0 | $16,000",
+    "70 | $900 | $900 | 40 | $52,500 | $24,500 | $0 | $4,000",
+    second_rent_c,
+  ]
+
+  expect [1, 3].map(number => answers_by_version(tab, number)) == others
+  expect sizes(tab)[1] == "8 parts, 12 marks" and exam_marks(tab) == "35 marks"
+}
+
+// What comes before the first question, and then each question of each version.
+fn sections(file: TestFile) -> List<Text> {
+  file.text().split_text("<section>").list().map(it => "{it}")
+}
+
+test "both files have the new figure, and follow Undo and Redo" {
+  set_time_limit(120s)
+  tab = open_at_rent_c()
+  before = saved_files(tab)
+  swap(tab)
+  after = saved_files(tab)
+  for i, file in after {
+    (ours, theirs) = (sections(file), sections(before[i]))
+    expect ours.size == 10 and ours[..8] == theirs[..8] and ours[9] == theirs[9]
+    expect ours[8].contains("Ceiling $1,000") and theirs[8].contains("Ceiling $1,200")
+  }
+
+  keyed = sections(after[1])[8].split_text(`"answer"><b>`).list()[1..].map(it => it.cut('<').0)
+  expect keyed.join(" | ") == part_answers(tab)
+  tab.click("Undo")
+  expect saved_files(tab) == before
+  tab.click("Redo")
+  expect saved_files(tab) == after
+}
+
+test "three presses give three more tables, and three steps of Undo bring back the first" {
+  set_time_limit(120s)
+  tab = open_exam(exam_of([example("coffee")]))
+  pick_versions(tab, "Two")
+  tab.click("Version B")
+  expect part_answers(tab) == "15 | $13 | $3 | $37.50 | $15 | $150 | $150"
+  var tables = List<List<Text>>()
+  for _ in 0..3 {
+    tables.push(tab.texts(css(".choice label")))
+    swap(tab)
+    expect not tables.has(tab.texts(css(".choice label")))
+  }
+
+  tab.click("Version A")
+  expect part_answers(tab) == "30 | $12 | $6 | $97.50 | $45 | $180 | $60"
+  tab.click("Version B")
+  for earlier in reverse tables {
+    tab.click("Undo")
+    expect tab.texts(css(".choice label")) == earlier
+  }
+}
+
+test "a picked figure outlasts new parts, marks and a move, but not a different sketch" {
+  set_time_limit(120s)
+  tab = open_exam(exam_of([example("coffee"), example("bread")]))
+  pick_versions(tab, "Two")
+  tab.click("Version B")
+  first = tab.texts(css(".choice label"))
+  swap(tab)
+  picked = tab.texts(css(".choice label"))
+  for row in [
+    "Quantity traded", "Price buyers pay", "Price sellers keep", "Buyers' gains", "Sellers' gains",
+    "Net revenue",
+  ] {
+    tab.click("{row} with the policy")
+  }
+
+  enter(tab, "Marks for Lost value with the policy", "4")
+  tab.click("Move question 1 down")
+  tab.click("Replace question 2 with the open sketch")
+  expect has_message(tab, "already the open sketch")
+  expect tab.texts(css(".choice label")) == picked and picked != first
+  expect tab.texts(css(".part-number")) == ["2.1"] and sizes(tab)[1] == "1 part, 4 marks"
+
+  tab.click("Sketch")
+  enter(tab, "Tax per unit", "3")
+  show_exam(tab)
+  tab.click("Replace question 2 with the open sketch")
+  expect part_answers(tab) == "$15"
+  view_version(tab, 2, "B")
+  fresh = open_tab("/", browser: "colleague")
+  enter(fresh, "Tax per unit", "3")
+  fresh.click("Add to exam")
+  show_exam(fresh)
+  pick_versions(fresh, "Two")
+  fresh.click("Version B")
+  expect tab.texts(css(".choice label")) == fresh.texts(css(".choice label"))
+  tab.click("Undo")
+  expect tab.texts(css(".choice label")) == picked
+}
+
+test "one press on each example's version C finds another figure" {
+  set_time_limit(5m)
+  tab = open_exam(exam_of(examples.all()))
+  pick_versions(tab, "Three")
+  for number in 1..=8 {
+    view_version(tab, number, "C")
+    before = part_answers(tab)
+    swap(tab)
+    expect part_answers(tab) != before
+  }
+
+  for file in saved_files(tab) {
+    expect sections(file).count(it => it.contains("Total: 91 marks")) == 3
+  }
+}
+
+test "there's no button on version A, or on a version that wasn't found" {
+  set_time_limit(120s)
+  tab = open_exam(exam_of([example("coffee"), level()]))
+  expect not tab.is_visible("Try another")
+  pick_versions(tab, "Two")
+  expect not tab.is_visible("Try another")
+  tab.click("Version B")
+  expect tab.is_visible("Try another")
+  view_question(tab, 2)
+  expect tab.is_visible("No version B of this question was found.")
+  expect not tab.is_visible("Try another")
 }

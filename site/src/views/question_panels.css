@@ -1,4 +1,12 @@
-.preview svg { display: block; width: 100%; max-width: 36rem; margin-inline: auto }
+.key-figure { position: relative }
+.key-figure > svg { display: block; width: 100%; max-width: 36rem; margin-inline: auto }
+
+/* It's under the figure, or in the margin where there's room, so the figure never moves for it. */
+.try-another { display: flex; margin: 0 auto 0.6rem }
+@media screen and (width >= 80rem) {
+  .try-another { position: absolute; top: 2.5rem; right: 0 }
+}
+
 header {
   display: flex;
   flex-wrap: wrap;

@@ -1,4 +1,5 @@
 // One question, in the version that's picked: its figure, its blanks, and its parts' answers.
+import icons { Icon }
 import extra/data_table
 import widgets/tabs
 import ../exam_workspace
@@ -37,7 +38,9 @@ pub view QuestionPanels(question: Question, number: Int, edit version: Version, 
     </header>
     <tabs.Panel id="version">
       if @shown is some(it) {
-        <Key sketch={it.sketch} colors={colors}/>
+        <Key sketch={it.sketch} colors={colors}>
+          if @chosen != :a { <TryAnother question={question} version={@chosen}/> }
+        </Key>
       } else if question.versions_in(version_finder.found) is none {
         <p class="muted">"Looking for version {@chosen.letter}…"</p>
       } else {
@@ -51,13 +54,30 @@ pub view QuestionPanels(question: Question, number: Int, edit version: Version, 
   }
 }
 
-view Key(sketch: Sketch, colors: Palette) {
+// It's never disabled outright, since it would then lose the keyboard's focus at each press.
+view TryAnother(question: Question, version: Version) {
+  is_looking = version_finder.is_looking_for(question.id)
+
+  <button
+    class="small try-another screen-only"
+    aria-disabled={is_looking}
+    on.click={version_finder.try_another(question, version)}
+  >
+    if is_looking { <span class="spinner"></span> } else { <Icon name={icons.refresh_cw}/> }
+    "Try another"
+  </button>
+}
+
+view Key(sketch: Sketch, colors: Palette, children: view()) {
   live solution = sketch.solve()
   live drawn = figure.draw(@solution, Look { colors })
 
-  <svg viewBox="0 0 {frame.width} {frame.height}" role="img" aria-label={story.describe(sketch)}>
-    <Picture marks={@drawn}/>
-  </svg>
+  <div class="key-figure">
+    <svg viewBox="0 0 {frame.width} {frame.height}" role="img" aria-label={story.describe(sketch)}>
+      <Picture marks={@drawn}/>
+    </svg>
+    children()
+  </div>
   <p class="story"><Unbroken text={story.tell(@solution)}/></p>
   for note in story.notes(@solution) { <p class="note muted"><Unbroken text={note}/></p> }
 }

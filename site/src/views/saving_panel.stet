@@ -11,7 +11,11 @@ import ./export_menu { address }
 import ./figure_bar { ColorSwitch }
 
 pub view SavingPanel(edit look: Look) {
-  live papers = paper.papers(exam_workspace.current, version_finder.found)
+  live papers = if version_finder.presses.is_empty() {
+    paper.papers(exam_workspace.current, version_finder.found)
+  } else {
+    none
+  }
 
   <section class="panel">
     <h2>"Printing and sharing"</h2>

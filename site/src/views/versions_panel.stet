@@ -29,7 +29,9 @@ pub view VersionsPanel() {
     </header>
     <div class="progress" role="status">
       // There's always one line here, so that the buttons below don't jump when a search ends.
-      if version_finder.waiting.is_empty() {
+      if not version_finder.presses.is_empty() {
+        <p class="muted"><span class="spinner"></span>" Looking for another figure…"</p>
+      } else if version_finder.waiting.is_empty() {
         <p class="muted">"Each version gets its own numbers."</p>
       } else {
         <p class="muted">
