@@ -119,6 +119,7 @@ pub spec fn Question.is_swap_of(
   @id == before.id
     and @sketch == before.sketch
     and identical(@asked, before.asked)
+    and @picked == before.versions_in(found)?.swapped(version, sketch)
     and @figure_of(version, found) == sketch
     and every other: Version {
       other == version or @figure_of(other, found) == before.figure_of(other, found)

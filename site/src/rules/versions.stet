@@ -68,6 +68,15 @@ pub spec fn defeat_copying(a: Sketch, b: Sketch) -> Bool {
   }
 }
 
+// This checks `areas_of`, and so mustn't call it.
+spec fn differ_in_an_area(a: Sketch, b: Sketch) -> Bool {
+  (ours, theirs) = (a.solve(), b.solve())
+  any share: Share {
+    ours.free.of(share) != theirs.free.of(share)
+      or ours.outcome.of(share) != theirs.outcome.of(share)
+  }
+}
+
 spec fn is_nothing(value: Value) -> Bool {
   value == :number(0) or value == :no_sales or value == :empty
 }
@@ -117,6 +126,15 @@ pub fn Versions.swapped(self, version: Version, sketch: Sketch) -> Versions? {
   claim if result is some(after) {
     after.passed_over == @passed_over + [areas_of(@sketches[at])]
       and not after.passed_over.has(areas_of(sketch))
+  }
+
+  // She's never given the same four amounts again, under other corners or prices.
+  claim if result is not none {
+    every earlier: Sketch {
+      if earlier == @sketches[at] or @passed_over.has(areas_of(earlier)) {
+        differ_in_an_area(sketch, earlier)
+      }
+    }
   }
 
   if version == :a { return none }
