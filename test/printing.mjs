@@ -63,7 +63,15 @@ function click(words) {
   }, words));
 }
 
-// All eight examples as they start, and two more that ask all 27 blanks.
+async function tryAnother(question, version) {
+  await click(question);
+  await click(version);
+  await click("Try another");
+  await until("the search to end", () => inPage(() => !document.querySelector(".spinner")));
+  return inPage(() => document.querySelector(".parts").textContent);
+}
+
+// All eight examples as they start, and two more that ask all 27 blanks and have other figures.
 async function saveLargestExam() {
   await send("Page.navigate", { url: `http://127.0.0.1:${server.address().port}/` });
   for (const title of [
@@ -84,7 +92,14 @@ async function saveLargestExam() {
     }, `Question ${parseInt(question)} `));
   }
 
-  for (const words of ["Three", "Save the papers", "Save the keys"]) await click(words);
+  await click("Three");
+  for (const question of ["9. ", "10. "]) {
+    for (const version of ["Version B", "Version C"]) {
+      assert.notEqual(await tryAnother(question, version), await tryAnother(question, version));
+    }
+  }
+
+  for (const words of ["Save the papers", "Save the keys"]) await click(words);
 }
 
 // Lays a link over each thing that must stay whole. A PDF lists each piece of a link on its page.
