@@ -66,6 +66,11 @@ pub data Press { id: Int, version: Version, versions: Versions }
 
 // The search takes time, and the exam may have moved on.
 pub fn Exam.is_waiting_for(self, press: Press, found: [Versions]) -> Bool {
+  claim result
+    == (Int(press.version) < @version_count and any question in @questions {
+      question.id == press.id and question.versions_in(found) == press.versions
+    })
+
   at = @position_of(press.id) else return false
   Int(press.version) < @version_count and @questions[at].versions_in(found) == press.versions
 }
