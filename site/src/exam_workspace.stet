@@ -6,6 +6,7 @@ import extra/undo
 import widgets/dialog
 import widgets/toasts
 import ./rules/blanks { Blank }
+import ./rules/earlier_exams { EarlierExams, Newer }
 import ./rules/exam { Exam, Press, VersionCount, max_questions }
 import ./rules/exam_link
 import ./rules/question { Marks, Question, Refusal, starting_marks }
@@ -17,11 +18,22 @@ import ./workspace
 
 live saved = storage.slot("exam", Exam(), on.outside_change: forget_history())
 
-var history = undo.History<Exam>.new()
+// Undo lasts only as long as its tab, and so can't be counted on to bring back a replaced exam.
+live saved_earlier = storage.slot("exams", EarlierExams(), on.outside_change: forget_history())
+
+// How an exam came to be the open one, which tells Undo and Redo what to do to the list.
+// If it was taken from the list, `was_behind` marks its place.
+data Arrival { is_replacement: Bool = false, was_behind: Newer? = none }
+
+data Step { exam: Exam, arrival: Arrival }
+
+var history = undo.History<Step>.new()
+var arrival = Arrival {}
 var is_retitling = false
 var viewed_id: Int? = none
 
 pub live current = @saved.value
+pub live earlier = @saved_earlier.value.exams.filter(it => it != @current)
 pub live can_undo = @history.can_undo()
 pub live can_redo = @history.can_redo()
 
@@ -30,22 +42,85 @@ pub live viewed = @current.questions.find_where(it => it.id == @viewed_id) else 
 
 pub fn view_question(id: Int) { @viewed_id = id }
 
+// A tab that was frozen may have missed another's changes.
+fn catch_up() {
+  @saved.read_again()
+  @saved_earlier.read_again()
+}
+
+// Makes an exam the open one, and lists the one before if it's given a place. The two are saved
+// apart, so this refuses if a failed save would leave a saved exam in neither.
+fn arrive_at(step: Step, place: Newer?) -> ignorable Bool {
+  (closed, before) = (copy @current, copy @saved_earlier.value)
+  after = before.exchanged(step.exam, closed, place)
+  if after != before { @saved_earlier.set(after) }
+  if after.exams.has(closed) and @saved_earlier.has_failed and has_saved_exam() {
+    return refuse(before)
+  }
+
+  @saved.set(step.exam)
+  if before.exams.has(step.exam) and @saved.has_failed and not @saved_earlier.has_failed {
+    @saved.set(closed)
+    return refuse(before)
+  }
+
+  @arrival = step.arrival
+  true
+}
+
+fn has_saved_exam() -> Bool { Storage.get(:local, "exam") is not none }
+
+fn refuse(before: EarlierExams) -> Bool {
+  @saved_earlier.set(before)
+  toasts.show("This browser has no room to keep both exams, so the open one stays.", kind: :warning)
+  false
+}
+
+fn current_step() -> Step { Step { exam: @current, arrival: @arrival } }
+
+fn step_to(next: Exam, is_replacement: Bool = false) -> Step {
+  Step {
+    exam: next,
+    arrival: Arrival { is_replacement, was_behind: @saved_earlier.value.newer_than(next) },
+  }
+}
+
+fn advance(step: Step) -> Bool {
+  arrive_at(step, if step.arrival.is_replacement { some([]) } else { none })
+}
+
+// Returns false if that changed nothing.
+fn record(step: Step) -> ignorable Bool {
+  @is_retitling = false
+  before = current_step()
+  if step.exam == before.exam or not advance(step) { return false }
+  @history.record(before)
+  true
+}
+
 // Makes a change as one step of the history, or else says why it can't be made.
 fn change(make_change: fn(edit Exam) fails Refusal) -> ignorable Bool {
-  @saved.read_again()
+  catch_up()
   var next = copy @current
   make_change(edit next) catch refusal {
     toasts.show(explain(refusal), kind: :warning)
     return false
   }
 
-  if next != @current {
-    @history.record(@current)
-    @saved.set(next)
-  }
-
-  @is_retitling = false
+  record(step_to(next))
   true
+}
+
+// Puts a whole exam in place of the one that's open. Returns false if that changed nothing.
+fn open(next: Exam) -> ignorable Bool {
+  version_finder.stop_looking()
+  catch_up()
+  record(step_to(next, is_replacement: true))
+}
+
+pub fn open_earlier(listed: Exam) {
+  catch_up()
+  if @earlier.has(listed) and open(listed) { Window.scroll_to("top") }
 }
 
 fn explain(refusal: Refusal) -> Text {
@@ -115,30 +190,33 @@ pub fn set_marks(id: Int, blank: Blank, typed: Str) {
 
 // A run of keys in the title is one step.
 pub fn retitle(title: Str) {
+  catch_up()
   if title == @current.title { return }
-  if @is_retitling {
-    @saved.change(it => it.retitle(title))
-  } else {
-    change(it => it.retitle(title))
-  }
+  var next = copy @current
+  next.retitle(title)
 
+  // If the title matched a listed exam's partway through, that exam goes back.
+  if @is_retitling { arrive_at(step_to(next), @arrival.was_behind) } else { record(step_to(next)) }
   @is_retitling = true
 }
 
 pub fn step_back() {
   // A swap that came after this would wipe out Redo.
   version_finder.stop_looking()
-  @saved.read_again()
-  var restored = copy @current
-  if @history.undo(edit restored) { @saved.set(restored) }
+  catch_up()
+  var step = current_step()
+  if @history.undo(edit step) and not arrive_at(step, @arrival.was_behind) {
+    @history.redo(edit step)
+  }
+
   @is_retitling = false
 }
 
 pub fn step_forward() {
   version_finder.stop_looking()
-  @saved.read_again()
-  var restored = copy @current
-  if @history.redo(edit restored) { @saved.set(restored) }
+  catch_up()
+  var step = current_step()
+  if @history.redo(edit step) and not advance(step) { @history.undo(edit step) }
   @is_retitling = false
 }
 
@@ -147,8 +225,8 @@ pub action ask_to_forget() {
 
   is_sure = await dialog.confirm(
     "Forget this exam?",
-    detail: "It's removed for good, in every tab. The open sketch stays, and so do those listed "
-      + "under Examples, even if they were questions.",
+    detail: "It's removed for good, in every tab. Any earlier exams stay. The open sketch stays, "
+      + "and so do those listed under Examples, even if they were questions.",
     accept: "Forget it",
     decline: "Keep it",
     is_destructive: true,
@@ -159,10 +237,31 @@ pub action ask_to_forget() {
 
 fn forget() {
   @saved.set(Exam())
+  erase("exam")
+}
 
-  // Other tabs hear the key go even if the exam was empty already, and so drop their history too.
-  // A slot sets aside any text that it couldn't read in full.
-  for key in ["exam", "exam.unread", "exam.replaced"] { _ = Storage.set(:local, key, none) }
+pub action ask_to_forget_earlier() {
+  skip if running
+
+  is_sure = await dialog.confirm(
+    "Forget the earlier exams?",
+    detail: "They're removed for good, in every tab. The open exam stays, but its Undo and Redo "
+      + "are cleared.",
+    accept: "Forget them",
+    decline: "Keep them",
+    is_destructive: true,
+  )
+
+  if is_sure {
+    @saved_earlier.set(EarlierExams())
+    erase("exams")
+  }
+}
+
+// Other tabs hear a slot's key go even if it was empty already, and so drop their history too.
+// A slot sets aside any text that it couldn't read in full.
+fn erase(slot: Str) {
+  for ending in ["", ".unread", ".replaced"] { _ = Storage.set(:local, "{slot}{ending}", none) }
   forget_history()
 }
 
@@ -177,12 +276,11 @@ task open_link {
 
   if not router.fragment().starts_with(exam_link.prefix) { return }
   if exam_link.read(router.fragment()) is some(linked) {
-    if linked != @current {
-      toasts.show("This is the link's exam. Undo brings back the one before.")
+    kept = if @current.questions.is_empty() { "" } else { ", which is kept under Earlier exams" }
+    if open(linked) {
+      toasts.show("This is the link's exam. Undo brings back the one before{kept}.")
     }
 
-    version_finder.stop_looking()
-    change(it => it = copy linked)
     screens.show(:exam)
   } else {
     toasts.show(

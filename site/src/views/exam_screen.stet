@@ -2,6 +2,7 @@
 import ../exam_workspace
 import ../figure/figure { Look }
 import ../rules/versions { Version }
+import ./earlier_panel { EarlierPanel }
 import ./exam_panel { ExamPanel }
 import ./question_panels { QuestionPanels }
 import ./saving_panel { SavingPanel }
@@ -11,7 +12,12 @@ pub view ExamScreen(edit look: Look) {
   var version = Version.a
 
   <main class="exam">
-    <aside class="screen-only"><ExamPanel/><VersionsPanel/><SavingPanel look={edit @look}/></aside>
+    <aside class="screen-only">
+      <ExamPanel/>
+      <VersionsPanel/>
+      <SavingPanel look={edit @look}/>
+      <EarlierPanel/>
+    </aside>
     if exam_workspace.current.questions.get(exam_workspace.viewed) is some(question) {
       <div class="viewed" key={question.id}>
         <QuestionPanels
