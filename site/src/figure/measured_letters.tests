@@ -1,8 +1,10 @@
 // Checks the letters, and the key's use of them, against the figure as it's drawn.
 import ../report/answers
-import ../rules/grid { Axes, Gridline }
+import ../rules/curve { Curve, Side }
+import ../rules/grid { Axes, Corner, Gridline, squares }
+import ../rules/money { ticks_per_cent }
 import ../rules/policy { Kind }
-import ../rules/samples { demand, example, supply, textbook }
+import ../rules/samples { AnyCurve, AnySketch, demand, example, supply, textbook }
 import ../rules/sketch { Sketch }
 import ../rules/tidy
 import ../rules/version_search
@@ -65,4 +67,62 @@ test "so does one in the last half unit, in a version whose original has none" {
   expect measured(sketch) == "A=12.25 B=3.75 C=48.00 D=0.25"
   expect keyed(sketch, "Net revenue")[1] == "−$4 −(B + D)"
   expect keyed(sketch, "Buyers' gains") == ["$16 A + B", "$16 A + B"]
+}
+
+fn expect_letters_to_measure_up(sketch: Sketch) {
+  solution = sketch.solve()
+  (question, key) = (spaces_in(sketch, true), spaces_in(sketch, false))
+  expect key.all(it => it.is_shaded and it.letters.size == 1)
+  expect question.map(it => (it.letters, it.cents)) == key.map(it => (it.letters, it.cents))
+  for row in answers.rows(solution) {
+    share = row.measure.share else continue
+    for (answer, outcome) in [(row.before, solution.free), (row.after, solution.outcome)] {
+      cents = key.filter(it => answer.letters.contains(it.letters[0])).sum(it => it.cents)
+      expect (cents - F64(outcome.of(share).abs() / ticks_per_cent)).abs() < 0.001
+    }
+  }
+}
+
+// Few figures are ready unless their curves meet at a corner of the grid, so this bends one there.
+fn bent_through(generated: AnyCurve, side: Side, meeting: Corner) -> Curve? {
+  corners = generated.curve(side).corners
+  before = corners.filter(it => it != meeting and side.allows(it, meeting))
+  after = corners.filter(it => it != meeting and side.allows(meeting, it))
+  (start, end) = (Corner { column: 0, row: side.first_row }, Corner { ..meeting, column: squares })
+  Curve.through(side, before + [meeting] + after)
+    else Curve.through(side, [start] + before + [meeting] + after)
+    else Curve.through(side, before + [meeting] + after + [end])
+    else Curve.through(side, [start, meeting, end])
+}
+
+test "on a ready figure, each shaded cell has one letter, and an answer's cells measure just that" (
+  generated: AnySketch,
+  meeting: Corner,
+) {
+  set_time_limit(120s)
+  var drawn = generated.sketch()
+  for (curve, side) in [(generated.demand, Side.demand), (generated.supply, Side.supply)] {
+    drawn = drawn.with_curve(bent_through(curve, side, meeting) else continue)
+  }
+
+  for kind in Kind.all {
+    ready = tidy.at_each_step(drawn, kind).filter(it => tidy.is_tidy(it))
+    if not ready.is_empty() {
+      expect_letters_to_measure_up(ready[generated.reach % ready.size].sketch)
+    }
+  }
+}
+
+// A curve crosses a price partway through a unit most often where it's steep and units are few.
+test "so it is under every subsidy, whatever the curves' slopes" {
+  set_time_limit(120s)
+  (fall, rise, quantity) = (each(0, 1, 2, 3, 5), each(0, 1, 2, 3, 5), each(1, 2))
+  drawn = on_20_units(
+    [(0, 10 + fall * quantity), (quantity + 2, 10 - 2 * fall), (squares, 10 - 2 * fall)],
+    [(0, 10 - rise * quantity), (quantity + 2, 10 + 2 * rise), (squares, 10 + 2 * rise)],
+  )
+
+  for solution in tidy.at_each_step(drawn, :subsidy).filter(it => tidy.is_tidy(it)) {
+    expect_letters_to_measure_up(solution.sketch)
+  }
 }
