@@ -1,5 +1,5 @@
 // Puts each cell's letter inside it, or beside it on a pointer if it's too small.
-import ../rules/lettering { Cell, Sliver }
+import ../rules/lettering { Cell, Slice, Sliver }
 import ../rules/market { Market }
 import ./frame { point_at, x_of, y_of }
 import ./marks { Bounds, Label, Mark, Outline, Point, circle, ink, line }
@@ -58,7 +58,7 @@ pub fn draw(cells: [Cell], market: Market, take taken: List<Bounds>) -> List<Mar
 fn middle_sliver(cell: Cell) -> Sliver {
   var remaining = cell.area() / 2
   for sliver in cell.slivers {
-    remaining -= sliver.high - sliver.low
+    remaining -= sliver.area()
     if remaining < 0 { return sliver }
   }
 
@@ -66,14 +66,16 @@ fn middle_sliver(cell: Cell) -> Sliver {
 }
 
 pub fn center_of(cell: Cell, market: Market) -> Point {
-  Sliver { unit, low, high } = middle_sliver(cell)
-  point_at(market, unit, low).halfway_to(point_at(market, unit + 1, high))
+  sliver = middle_sliver(cell)
+  Slice { unit, from, to } = sliver.slice
+  (low, high) = (point_at(market, unit, sliver.low()), point_at(market, unit + 1, sliver.high()))
+  Point { x: low.toward(high, (from + to) / 2.0).x, y: low.halfway_to(high).y }
 }
 
 fn has_room(cell: Cell, market: Market) -> Bool {
   sliver = middle_sliver(cell)
-  height = y_of(market, sliver.low) - y_of(market, sliver.high)
-  width = x_of(market, cell.slivers.size) - frame.left
+  height = y_of(market, sliver.low()) - y_of(market, sliver.high())
+  width = (x_of(market, 1) - frame.left) * cell.slivers.sum(it => it.width())
   min(height, width) >= 2.0 * radius
 }
 

@@ -112,7 +112,8 @@ fn opens_into(piece: Piece, next: Piece, lines: [Segment]) -> Bool {
   x = piece.right
   if next.left != x { return false }
   var from = max(height_at(piece.top, x), height_at(next.top, x))
-  var walls = lines.filter(it => it.from.x == it.to.x and (it.from.x - x).abs() < hair)
+  var walls = lines
+    .filter(it => it.from.x == it.to.x and (it.from.x - x).abs() < hair)
     .map(it => (min(it.from.y, it.to.y), max(it.from.y, it.to.y)))
   walls.sort_with((a, b) => a.0 < b.0)
   for (start, end) in walls {
@@ -143,12 +144,13 @@ fn is_inside(spot: Point, outline: [Point]) -> Bool {
 
 // The spaces that have a letter or are shaded. An area may rest on the paper's edge.
 pub fn spaces(drawn: [Mark], solution: Solution) -> List<Space> {
-  edges = [frame.top, frame.bottom].map(
-    y => Segment { from: Point { x: frame.left, y }, to: Point { x: frame.right, y } }
-  )
+  edges = [frame.top, frame.bottom].map(y => Segment {
+    from: Point { x: frame.left, y },
+    to: Point { x: frame.right, y },
+  })
 
-  lines = paths_in(drawn, ["curve", "guides", "policy"], solution).flat_map(it => segments_of(it))
-    + edges
+  lines =
+    paths_in(drawn, ["curve", "guides", "policy"], solution).flat_map(it => segments_of(it)) + edges
   shading = paths_in(drawn, ["area "], solution)
   var spots = List<(Text, Point)>()
   for mark in drawn {
