@@ -1,6 +1,8 @@
 import test_tabs { BrowserTab, css, open_tab }
 import ../rules/examples
 import ../rules/samples { exam_of, example, level, three_questions }
+import ../rules/link
+import ../rules/sketch { Sketch, Wording }
 import ../rules/version_search
 import ./exam_steps {
   await_versions, bread, coffee, expect_questions, has_message, rent, open_exam, pick_versions,
@@ -79,6 +81,29 @@ test "the page finds the same versions as any other build does" {
   papers = paper.papers(exam, examples.all().map(it => version_search.find(it))) else []
   expect saved_files(open_exam(exam)).map(file => file.text())
     == Contents.all.map(contents => "{exam_file.document(papers, contents, :color).text()}")
+}
+
+fn coffee_titled(title: Str) -> Sketch {
+  example("coffee").with_wording(Wording { ..example("coffee").wording, title })
+}
+
+fn warnings(tab: BrowserTab) -> List<Text> { tab.texts(css(".same-title")) }
+
+test "a title with a number is warned of once there are versions, and can still be saved" {
+  set_time_limit(120s)
+  tab = open_exam(exam_of([example("bread"), coffee_titled("A $6 tax on coffee")]))
+  expect warnings(tab) == []
+  pick_versions(tab, "Two")
+  expect warnings(tab) == [
+    "Question 2 has a number in its title, “A $6 tax on coffee”. "
+      + "Every version prints the same title, so it may not match the figure.",
+  ]
+
+  expect saved_files(tab).size == 2
+  tab.visit("/#{link.write(coffee_titled("A tax on coffee"))}")
+  show_exam(tab)
+  tab.click("Replace question 2 with the open sketch")
+  expect warnings(tab) == []
 }
 
 fn copied_link(tab: BrowserTab) -> Text {
