@@ -106,6 +106,20 @@ test "a title with a number is warned of once there are versions, and can still 
   expect warnings(tab) == []
 }
 
+test "just the questions whose titles have a digit are named, in any script or place" {
+  set_time_limit(5m)
+  digits: List<Text> = ["0", "9", "६", "٣", "６"]
+  others: List<Text> = ["", "six", "$", "六", "CO₂"]
+  (before, after) = each(("", ""), ("Tax", ""), ("", "% कर"), ("市 $", ".x"))
+  middles = List.filled_by(10, i => if i % 2 == 0 { digits[i / 2] } else { others[i / 2] })
+  tab = open_exam(exam_of(middles.map(it => coffee_titled("{before}{it}{after}"))))
+  for count in ["One", "Two", "Three", "One"] {
+    tab.click(count)
+    expect warnings(tab).map(it => "{it.cut_text(" has").0}")
+      == if count == "One" { [] } else { [1, 3, 5, 7, 9].map(number => "Question {number}") }
+  }
+}
+
 fn copied_link(tab: BrowserTab) -> Text {
   tab.click("Copy a link to this exam")
   "/#{(tab.copied() else "").cut('#').1 else ""}"
