@@ -1,5 +1,6 @@
 // The ways to take the exam away, and to forget it.
 import icons { Icon }
+import unicode
 import ../exam_workspace
 import ../figure/figure { Look }
 import ../figure/palette { Palette }
@@ -31,6 +32,7 @@ pub view SavingPanel(edit look: Look) {
         </button>
       }
     </div>
+    if exam_workspace.current.version_count > 1 { <TitleWarnings/> }
     <div class="row">
       <button
         class="ghost small"
@@ -44,6 +46,19 @@ pub view SavingPanel(edit look: Look) {
       </button>
     </div>
   </section>
+}
+
+// Each version has its own numbers, but keeps the original's wording.
+view TitleWarnings() {
+  for at, question in exam_workspace.current.questions key question.id {
+    title = question.sketch.wording.title
+    if title.char_list().any(unicode.is_digit) {
+      <p class="alert warning same-title" role="status">
+        "Question {at + 1} has a number in its title, “{title}”. "
+        "Every version prints the same title, so it may not match the figure."
+      </p>
+    }
+  }
 }
 
 // A long title is cut short, or the browser would cut off the word that tells the keys apart.

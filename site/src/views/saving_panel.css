@@ -1,0 +1,1 @@
+.same-title { overflow-wrap: anywhere }
