@@ -2,66 +2,8 @@
 // Sets the largest exam in the built site, saves its two files, and prints each on A4 and Letter.
 // A page test has no sheets of paper, so this drives Chromium itself.
 import assert from "node:assert/strict";
-import { spawn } from "node:child_process";
 import fs from "node:fs";
-import http from "node:http";
-import os from "node:os";
-import path from "node:path";
-import { setTimeout as sleep } from "node:timers/promises";
-
-const types = { ".html": "text/html", ".css": "text/css", ".js": "text/javascript" };
-const server = http.createServer((request, response) => {
-  const file = path.join(process.env.SITE, request.url === "/" ? "index.html" : request.url);
-  response.setHeader("content-type", types[path.extname(file)] ?? "application/octet-stream");
-  fs.readFile(file, (error, body) => response.writeHead(error ? 404 : 200).end(body));
-});
-await new Promise(done => server.listen(0, "127.0.0.1", done));
-server.unref();
-
-const folder = fs.mkdtempSync(path.join(os.tmpdir(), "printing-"));
-const browser = spawn(
-  process.env.CHROME_PATH ?? "chromium",
-  ["--headless", "--no-sandbox", "--remote-debugging-pipe", `--user-data-dir=${folder}/profile`],
-  { stdio: ["ignore", "ignore", "ignore", "pipe", "pipe"], timeout: 300_000 },
-);
-
-const replies = new Map();
-let unread = "";
-browser.stdio[4].setEncoding("utf8").on("data", text => {
-  const messages = (unread + text).split("\0");
-  unread = messages.pop();
-  for (const message of messages.map(it => JSON.parse(it))) replies.get(message.id)?.(message);
-});
-
-let sessionId;
-async function send(method, params = {}) {
-  const id = replies.size + 1;
-  browser.stdio[3].write(`${JSON.stringify({ id, method, params, sessionId })}\0`);
-  const { result, error } = await new Promise(done => replies.set(id, done));
-  assert.ok(!error && !result.exceptionDetails, JSON.stringify(error ?? result.exceptionDetails));
-  return result;
-}
-
-async function inPage(code, ...values) {
-  const expression = `(${code})(...${JSON.stringify(values)})`;
-  return (await send("Runtime.evaluate", { expression, returnByValue: true })).result.value;
-}
-
-async function until(what, isDone) {
-  for (let tries = 0; !(await isDone()); tries++) {
-    assert.ok(tries < 3000, `gave up waiting for ${what}`);
-    await sleep(20);
-  }
-}
-
-function click(words) {
-  return until(words, () => inPage(text => {
-    const button = [...document.querySelectorAll("button:enabled")]
-      .find(it => it.checkVisibility() && it.textContent.startsWith(text));
-    button?.click();
-    return button !== undefined;
-  }, words));
-}
+import { click, folder, inPage, onSite, send, until } from "./support/chromium.mjs";
 
 async function tryAnother(question, version) {
   await click(question);
@@ -73,7 +15,6 @@ async function tryAnother(question, version) {
 
 // All eight examples as they start, and two more that ask all 27 blanks and have other figures.
 async function saveLargestExam() {
-  await send("Page.navigate", { url: `http://127.0.0.1:${server.address().port}/` });
   for (const title of [
     "The market for coffee", "A subsidy", "Rent", "A generous", "A minimum", "A quota", "A tax on",
     "Concert", "Rent", "A minimum",
@@ -164,17 +105,9 @@ async function checkPrinting(contents) {
   }
 }
 
-try {
-  await send("Browser.setDownloadBehavior", { behavior: "allow", downloadPath: folder });
-  const { targetId } = await send("Target.createTarget", { url: "about:blank" });
-  ({ sessionId } = await send("Target.attachToTarget", { targetId, flatten: true }));
+await onSite(async () => {
   await saveLargestExam();
   const saved = () => fs.readdirSync(folder).filter(it => it.endsWith(".html"));
   await until("both files", () => saved().length === 2);
   for (const contents of ["papers", "keys"]) await checkPrinting(contents);
-} finally {
-  browser.kill();
-  server.close();
-  await new Promise(done => browser.on("close", done));
-  fs.rmSync(folder, { recursive: true, force: true, maxRetries: 5 });
-}
+});
