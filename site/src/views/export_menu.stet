@@ -6,6 +6,7 @@ import widgets/toasts
 import ../figure/figure { Look }
 import ../figure/png
 import ../figure/svg
+import ../report/file_name
 import ../report/handout
 import ../rules/link
 import ../workspace
@@ -34,19 +35,17 @@ pub view ExportMenu(look: Look) {
   </Menu>
 }
 
-// A file is named for the title and for what's in it, so that a key isn't handed out by mistake.
-fn file_name(contents: Str, extension: Str) -> Text {
-  title = workspace.current.wording.title.trim()
-  "{if title.is_empty() { "Supply and demand" } else { title }} ({contents}).{extension}"
+fn name_for(contents: Str, extension: Str) -> Text {
+  file_name.write(workspace.current.wording.title, " ({contents}).{extension}")
 }
 
 fn figure_name(look: Look, extension: Str) -> Text {
-  file_name(if look.is_question { "question" } else { "key" }, extension)
+  name_for(if look.is_question { "question" } else { "key" }, extension)
 }
 
 fn save_handout(look: Look) {
   html = handout.document(workspace.solution, look.colors)
-  Files.download(Files.from_bytes(file_name("question and key", "html"), "text/html", html.text()))
+  Files.download(Files.from_bytes(name_for("question and key", "html"), "text/html", html.text()))
 }
 
 fn svg_file(look: Look) -> File {

@@ -5,6 +5,7 @@ import ../exam_workspace
 import ../figure/figure { Look }
 import ../figure/palette { Palette }
 import ../report/exam_file { Contents }
+import ../report/file_name
 import ../rules/exam_link
 import ../rules/paper { Paper }
 import ../version_finder
@@ -63,7 +64,8 @@ view TitleWarnings() {
 
 // A long title is cut short, or the browser would cut off the word that tells the keys apart.
 fn save(papers: [Paper], contents: Contents, colors: Palette) {
-  name = "{exam_file.heading(exam_workspace.current.title).first_bytes(150)} ({contents.name}).html"
+  title = exam_file.heading(exam_workspace.current.title)
+  name = file_name.write(title, " ({contents.name}).html", max_title_bytes: 150)
   html = exam_file.document(papers, contents, colors)
   Files.download(Files.from_bytes(name, "text/html", html.text()))
 }
