@@ -20,8 +20,11 @@ export const folder = fs.mkdtempSync(path.join(os.tmpdir(), "sketcher-"));
 const browser = spawn(
   process.env.CHROME_PATH ?? "chromium",
   ["--headless", "--no-sandbox", "--remote-debugging-pipe", `--user-data-dir=${folder}/profile`],
-  { stdio: ["ignore", "ignore", "ignore", "pipe", "pipe"], timeout: 300_000 },
+  { stdio: ["ignore", "ignore", "pipe", "pipe", "pipe"], timeout: 300_000 },
 );
+
+// Chromium's helpers share this pipe, so "close" waits until they've stopped writing to the folder.
+browser.stderr.resume();
 
 const replies = new Map();
 let unread = "";
