@@ -1,7 +1,9 @@
+import ../rules/grid { Axes }
 import ../rules/policy { Kind }
 import ../rules/samples { AnySketch, demand, supply, textbook }
 import ../rules/sketch { Sketch }
 import ./answers
+import ./handout
 
 fn told(sketch: Sketch) -> Text { tell(sketch.solve()) }
 
@@ -97,4 +99,48 @@ test "the top is noted just where a quota's price is on an upright piece" (gener
     expect is_noted(sketch, "the top is taken")
       == (sets_price and (upright[0] or (is_auctioned and upright[1])))
   }
+}
+
+// Both curves are upright at 50 units, from $4 to $16.
+fn upright_together(kind: Kind, amount: Int) -> Sketch {
+  Sketch(demand([(0, 16), (10, 16), (10, 0)]), supply([(0, 4), (10, 4), (10, 20)]))
+    .with_policy(kind, amount)
+}
+
+fn policy_column(sketch: Sketch) -> Text {
+  answers.rows(sketch.solve()).map(row => row.after.value).join(" ")
+}
+
+// How many of the saved question and key have the note.
+fn sheets_noting_middle(sketch: Sketch) -> Int {
+  sheets = handout.document(sketch.solve(), :color).text()
+  sheets.split_text("<section>").list().count(it => it.contains("the middle of their overlap"))
+}
+
+test "a limit that binds with no excess is said to move the price, and its table stays" {
+  (ceiling, floor) = (upright_together(:ceiling, 800), upright_together(:floor, 1200))
+  expect policy_column(ceiling) == "50 $8 $8 0 $400 $200 $0 $0 $600"
+  expect policy_column(floor) == "50 $12 $12 0 $200 $400 $0 $0 $600"
+  expect not ceiling.solve().is_slack() and not floor.solve().is_slack()
+  expect told(ceiling)
+    == "The price ceiling of $8 leaves trade at 50 units. "
+      + "It moves the price, but leaves no shortage."
+  expect told(floor)
+    == "The price floor of $12 leaves trade at 50 units. "
+      + "It moves the price, but leaves nothing unsold."
+}
+
+test "both sheets note a price that's the middle of an overlap, whether or not a limit binds" {
+  (kind, amount) = each((Kind.ceiling, 800), (Kind.floor, 1200), (Kind.ceiling, 1200))
+  expect sheets_noting_middle(upright_together(kind, amount)) == 2
+}
+
+test "a ceiling whose shortage rounds to nothing tells of none, and has no such note" {
+  sketch = Sketch(demand([(0, 20), (5, 0)]), supply([(0, 1), (6, 20)]), axes: Axes {
+    quantity: :to_20,
+  }).with_policy(:ceiling, 900)
+
+  expect policy_column(sketch) == "3 $9 $9 0 $15 $9.75 $0 $0 $24.75"
+  expect told(sketch).ends_with("It moves the price, but leaves no shortage.")
+  expect sheets_noting_middle(sketch) == 0
 }
