@@ -1,9 +1,11 @@
-import ../rules/grid { Axes }
+import ../rules/curve { Curve }
+import ../rules/grid { Axes, Gridline }
 import ../rules/policy { Kind }
 import ../rules/samples { AnySketch, demand, supply, textbook }
 import ../rules/sketch { Sketch }
 import ./answers
 import ./handout
+import ../rules/blanks
 
 fn told(sketch: Sketch) -> Text { tell(sketch.solve()) }
 
@@ -143,4 +145,62 @@ test "a ceiling whose shortage rounds to nothing tells of none, and has no such 
   expect policy_column(sketch) == "3 $9 $9 0 $15 $9.75 $0 $0 $24.75"
   expect told(sketch).ends_with("It moves the price, but leaves no shortage.")
   expect sheets_noting_middle(sketch) == 0
+}
+
+// Generated curves seldom share an upright piece, so this gives them one at a column.
+fn with_upright(drawn: Sketch, column: Gridline, rows: [Gridline]) -> Sketch {
+  (wanted, offered) = (rows[..2].sorted(), rows[2..].sorted())
+  wanted_corners = samples.corners([(0, 20), (column, wanted[1]), (column, wanted[0]), (20, 0)])
+  offered_corners = samples.corners([(0, 0), (column, offered[0]), (column, offered[1]), (20, 20)])
+  drawn
+    .with_curve(Curve.through(:demand, wanted_corners) else drawn.demand)
+    .with_curve(Curve.through(:supply, offered_corners) else drawn.supply)
+}
+
+test "a story gives the table's excess, or else says that there's none" (
+  generated: AnySketch,
+  column: Gridline,
+  rows: [Gridline; 4],
+) {
+  for drawn in [generated.sketch(), with_upright(generated.sketch(), column, rows)] {
+    for solution in tidy.at_each_step(drawn, :ceiling) + tidy.at_each_step(drawn, :floor) {
+      (story, trade) = (tell(solution), solution.outcome.trade)
+      expect not story.contains(" 0 units")
+      if solution.is_slack() or trade.quantity == 0 { continue }
+      excess = blanks.Blank { column: :policy, measure: :excess }.value(solution)
+      expect story.contains("moves the price") == (excess == :number(0))
+      expect trade.buyers_pay != solution.free.trade.buyers_pay
+      if excess is :number(count) and count > 0 { expect story.ends_with(" {units(count)}.") }
+    }
+  }
+}
+
+// The lowest and highest rows at which a curve has corners in a column, with the paper's edges.
+fn rows_at(curve: Curve, column: Int) -> (Int, Int)? {
+  rows = curve.path().filter(it => it.column == column).map(it => it.row)
+  (try rows.min(), try rows.max())
+}
+
+test "the middle is noted just where the curves overlap upright, whatever the policy" (
+  generated: AnySketch,
+  column: Gridline,
+  rows: [Gridline; 4],
+) {
+  for sketch in [generated.sketch(), with_upright(generated.sketch(), column, rows)] {
+    solution = sketch.solve()
+    var has_overlap = false
+    for at in 1..=20 {
+      (wanted, offered) =
+        (rows_at(sketch.demand, at) else continue, rows_at(sketch.supply, at) else continue)
+      (low, high) = (max(wanted.0, offered.0), min(wanted.1, offered.1))
+      if low >= high { continue }
+      has_overlap = true
+      expect 2 * solution.free.trade.buyers_pay == (low + high) * sketch.axes.price_at(1)
+    }
+
+    for is_question in [true, false] {
+      expect notes(solution, is_question: is_question).any(it => it.contains("the middle of"))
+        == has_overlap
+    }
+  }
 }
