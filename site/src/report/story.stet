@@ -56,14 +56,16 @@ fn effect_on_prices(solution: Solution) -> Text {
   (paid, kept) = (solution.write(trade.buyers_pay), solution.write(trade.sellers_get))
   for_buyers = solution.write((trade.buyers_pay - solution.free.trade.buyers_pay).abs())
   for_sellers = solution.write((trade.sellers_get - solution.free.trade.sellers_get).abs())
-  excess = units((solution.wished_quantity() else trade.quantity) - trade.quantity)
+  excess = (solution.wished_quantity() else trade.quantity) - trade.quantity
   license = solution.write(trade.buyers_pay - trade.sellers_get)
   match policy.kind {
     :free | :tax => "Buyers bear {for_buyers} of it, and sellers bear {for_sellers}."
     :subsidy if solution.free.trade.quantity == 0 => "Buyers pay {paid}, and sellers keep {kept}."
     :subsidy => "Buyers get {for_buyers} of it, and sellers get {for_sellers}."
-    :ceiling => "At that price there's a shortage of {excess}."
-    :floor => "At that price sellers can't find buyers for {excess}."
+    :ceiling if excess == 0 => "It moves the price, but leaves no shortage."
+    :ceiling => "At that price there's a shortage of {units(excess)}."
+    :floor if excess == 0 => "It moves the price, but leaves nothing unsold."
+    :floor => "At that price sellers can't find buyers for {units(excess)}."
     :quota if policy.is_auctioned => "Buyers pay {for_buyers} more, and a license costs {license}."
     :quota => "The price rises by {for_buyers}, which sellers keep."
   }
@@ -83,6 +85,13 @@ pub fn notes(solution: Solution, is_question: Bool = false) -> List<Text> {
   if solution.sketch.policy.kind == :quota and not is_slack {
     handing = if solution.sketch.policy.is_auctioned { "auctions" } else { "gives" }
     found.push("The government {handing} the quota's licenses to sellers.")
+  }
+
+  if takes_middle_price(solution) {
+    found.push(
+      "Where both curves are upright together, "
+        + "the free market's price is the middle of their overlap."
+    )
   }
 
   if takes_top_price(solution) {
@@ -107,6 +116,15 @@ pub fn notes(solution: Solution, is_question: Bool = false) -> List<Text> {
   }
 
   found
+}
+
+// Upright pieces that only touch leave one price to choose from, and there's none without a sale.
+fn takes_middle_price(solution: Solution) -> Bool {
+  (demand, supply) = (solution.market.demand, solution.market.supply)
+  traded = solution.free.trade.quantity
+  lowest = max(demand.at(traded).start, supply.at(traded - 1).end)
+  highest = min(demand.at(traded - 1).end, supply.at(traded).start)
+  traded > 0 and lowest < highest
 }
 
 // A quota takes a price from supply only if its licenses are sold, and none if nothing is traded.
