@@ -55,13 +55,16 @@ fn arrive_at(step: Step, place: Newer?) -> ignorable Bool {
   after = before.exchanged(step.exam, closed, place)
   if after != before { @saved_earlier.set(after) }
   if after.exams.has(closed) and @saved_earlier.has_failed and has_saved_exam() {
-    return refuse(before)
+    @saved_earlier.set(before)
+    return refuse()
   }
 
   @saved.set(step.exam)
   if before.exams.has(step.exam) and @saved.has_failed and not @saved_earlier.has_failed {
+    // The list goes first, while it still has the room that it gave up.
+    @saved_earlier.set(before)
     @saved.set(closed)
-    return refuse(before)
+    return refuse()
   }
 
   @arrival = step.arrival
@@ -70,8 +73,7 @@ fn arrive_at(step: Step, place: Newer?) -> ignorable Bool {
 
 fn has_saved_exam() -> Bool { Storage.get(:local, "exam") is not none }
 
-fn refuse(before: EarlierExams) -> Bool {
-  @saved_earlier.set(before)
+fn refuse() -> Bool {
   toasts.show("This browser has no room to keep both exams, so the open one stays.", kind: :warning)
   false
 }
