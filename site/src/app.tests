@@ -4,7 +4,7 @@ import ./rules/grid { Axes }
 import ./rules/link
 import ./rules/samples { demand, supply, textbook }
 import ./rules/sketch { Sketch }
-import ./views/steps { enter, free_legend, legend, opening_legend, policy_tag }
+import ./views/steps { enter, free_legend, legend, open_example, opening_legend, policy_tag }
 
 with test_tabs
 
@@ -104,8 +104,7 @@ test "an awkward figure says so, and is tidied in one step" {
 
 test "a subsidy that would add to a fixed supply runs off the curves, and isn't suggested" {
   tab = open_tab("/")
-  tab.click("Examples")
-  tab.click("A tax on a fixed supply")
+  open_example(tab, "A tax on a fixed supply")
   expect tab.is_visible("Ready for an exam")
   tab.click("Subsidy")
   expect policy_tag(tab) == "Subsidy $4"
@@ -165,8 +164,7 @@ test "amounts past the range of JavaScript's own numbers are exact on the page" 
 
 test "an example replaces the sketch, and Undo brings that back" {
   tab = open_tab("/")
-  tab.click("Examples")
-  tab.click("Concert tickets, step by step")
+  open_example(tab, "Concert tickets, step by step")
   expect legend(tab) == "$100 $140 $200 $60"
   tab.click("Undo")
   expect legend(tab) == opening_legend
@@ -176,8 +174,7 @@ test "the page fits a phone, even with the longest numbers" {
   set_time_limit(120s)
   tab = open_tab("/")
   tab.resize(360, 740)
-  tab.click("Examples")
-  tab.click("Rent control")
+  open_example(tab, "Rent control")
   tab.press_in("Demand corner at 200 units, $0", "left")
   tab.press_in("Supply corner at 160 units, $2,000", "right")
   tab.click("Subsidy")

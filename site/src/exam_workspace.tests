@@ -3,10 +3,10 @@ import test_tabs { BrowserTab, css, open_tab }
 import ./rules/link
 import ./rules/samples { exam_of, example, three_questions }
 import ./views/exam_steps {
-  bread, coffee, exam_marks, expect_questions, has_message, open_exam, open_example, questions,
-  rent, show_exam, sizes,
+  bread, coffee, exam_marks, expect_questions, has_message, open_exam, questions, rent, show_exam,
+  sizes,
 }
-import ./views/steps { enter, policy_tag }
+import ./views/steps { enter, open_example, policy_tag }
 
 with test_tabs
 

@@ -1,9 +1,10 @@
 import json
-import test_tabs { BrowserTab, TestFile, css, open_tab, wait }
+import test_tabs { BrowserTab, css, open_tab, wait }
+import ./report/html_reader { all_between, read_document }
 import ./rules/samples { exam_of, example, level, three_questions }
 import ./views/exam_steps {
-  await_versions, choose_three_parts, exam_marks, has_message, open_exam, part_answers,
-  pick_versions, saved_files, show_exam, sizes, view_question,
+  await_versions, choose_three_parts, copy_exam_link, exam_marks, has_message, open_exam,
+  part_answers, pick_versions, saved_files, show_exam, sizes, view_question,
 }
 import ./views/steps { enter, policy_tag }
 import ./rules/examples
@@ -135,11 +136,6 @@ test "Try another gives rent's version C a new figure, and changes nothing else"
   expect sizes(tab)[1] == "8 parts, 12 marks" and exam_marks(tab) == "35 marks"
 }
 
-// What comes before the first question, and then each question of each version.
-fn sections(file: TestFile) -> List<Text> {
-  file.text().split_text("<section>").list().map(it => "{it}")
-}
-
 test "both files have the new figure, and follow Undo and Redo" {
   set_time_limit(120s)
   tab = open_at_rent_c()
@@ -147,12 +143,14 @@ test "both files have the new figure, and follow Undo and Redo" {
   swap(tab)
   after = saved_files(tab)
   for i, file in after {
-    (ours, theirs) = (sections(file), sections(before[i]))
-    expect ours.size == 10 and ours[..8] == theirs[..8] and ours[9] == theirs[9]
-    expect ours[8].contains("Ceiling $1,000") and theirs[8].contains("Ceiling $1,200")
+    (ours, theirs) = (read_document(file.text()), read_document(before[i].text()))
+    expect ours.head == theirs.head and ours.sections.size == 9
+    expect ours.sections[..7] == theirs.sections[..7] and ours.sections[8] == theirs.sections[8]
+    expect ours.sections[7].contains("Ceiling $1,000")
+    expect theirs.sections[7].contains("Ceiling $1,200")
   }
 
-  keyed = sections(after[1])[8].split_text(`"answer"><b>`).list()[1..].map(it => it.cut('<').0)
+  keyed = all_between(read_document(after[1].text()).sections[7], `"answer"><b>`, "<")
   expect keyed.join(" | ") == part_answers(tab)
   tab.click("Undo")
   expect saved_files(tab) == before
@@ -233,7 +231,7 @@ test "one press on each example's version C finds another figure" {
   }
 
   for file in saved_files(tab) {
-    expect sections(file).count(it => it.contains("Total: 91 marks")) == 3
+    expect read_document(file.text()).sections.count(it => it.contains("Total: 91 marks")) == 3
   }
 }
 
@@ -356,8 +354,7 @@ test "a picked figure, and those passed over, outlast a reload and go in the lin
   tab = open_at_rent_c()
   swap(tab)
   files = saved_files(tab)
-  tab.click("Copy a link to this exam")
-  other = open_tab("/#{(tab.copied() else "").cut('#').1 else ""}", browser: "colleague")
+  other = open_tab(copy_exam_link(tab), browser: "colleague")
   tab.reload()
   show_exam(tab)
   for reopened in [tab, other] {

@@ -1,7 +1,7 @@
 import json
 import test_tabs { BrowserTab, css, open_tab }
 import ./rules/samples { textbook }
-import ./views/steps { enter, legend, opening_legend, policy_tag }
+import ./views/steps { enter, legend, open_example, opening_legend, policy_tag }
 
 with test_tabs
 
@@ -65,17 +65,11 @@ test "a sketch outlasts a look at a link in another tab" {
   tab = open_tab("/")
   tab.click("Quota")
   open_tab("/#{link.write(textbook(:subsidy, 300))}").close()
-  tab.click("Examples")
-  tab.click("The market for coffee (quota of 30 units)")
+  open_example(tab, "The market for coffee (quota of 30 units)")
   expect policy_tag(tab) == "Quota 30 units"
 }
 
 type Step = draw | open_example | follow_link | look_at_link_elsewhere | reopen_first | reload
-
-fn reopen(tab: BrowserTab, title: Str) {
-  tab.click("Examples")
-  tab.click(css("[role=menuitem]", showing: title))
-}
 
 test "whatever is opened over her sketches, each can be had back as it was left" {
   set_time_limit(5m)
@@ -98,20 +92,20 @@ test "whatever is opened over her sketches, each can be had back as it was left"
         tab.press("escape")
         hers["Figure {i}"] = tab.stored(:local, "sketch")
       }
-      :open_example => reopen(tab, "Rent control")
+      :open_example => open_example(tab, "Rent control")
       :follow_link => tab.visit(address)
       :look_at_link_elsewhere => open_tab(address).close()
       :reopen_first => if hers.size > 1 {
-        reopen(tab, hers.keys().min() else panic("there are two"))
+        open_example(tab, hers.keys().min() else panic("there are two"))
       }
       :reload => tab.reload()
     }
   }
 
-  reopen(tab, "A minimum wage")
+  open_example(tab, "A minimum wage")
   tab.reload()
   for title, kept in hers {
-    reopen(tab, title)
+    open_example(tab, title)
     expect tab.stored(:local, "sketch") == kept
   }
 }
@@ -123,8 +117,8 @@ test "the 20 newest earlier sketches are listed, once each, and no untouched exa
     tab.visit("/#{link.write(textbook(:quota, units))}")
   }
 
-  reopen(tab, "Rent control")
-  reopen(tab, "A minimum wage")
+  open_example(tab, "Rent control")
+  open_example(tab, "A minimum wage")
   tab.click("Examples")
   newest = [5] + List.filled_by(18, i => 23 - i) + [4]
   expect tab.texts(css(".earlier button")) == newest.map(it => "Untitled (quota of {it} units)")
@@ -137,7 +131,7 @@ test "an earlier sketch with a long title fits a phone's menu" {
   tab.click("Labels and scales")
   tab.type("Title", "A long title ".repeat(6))
   tab.press("escape")
-  reopen(tab, "Rent control")
+  open_example(tab, "Rent control")
   tab.click("Examples")
   expect tab.bounding_box(css(".earlier button")).width <= 360.0
 }
@@ -157,7 +151,7 @@ fn listed(tab: BrowserTab) -> List<Text> {
 test "forgotten sketches are gone from every tab, for good, and the open one stays" {
   tabs = [open_tab("/"), open_tab("/")]
   enter(tabs[0], "Tax per unit", "3")
-  reopen(tabs[0], "Rent control")
+  open_example(tabs[0], "Rent control")
   tabs[0].click("Floor")
   tabs[0].click("Undo")
   expect listed(tabs[1]) == ["The market for coffee (tax of $3)", "Forget these sketches"]
@@ -173,7 +167,7 @@ test "forgotten sketches are gone from every tab, for good, and the open one sta
   }
 
   tabs[1].click("Free")
-  reopen(tabs[1], "A minimum wage")
+  open_example(tabs[1], "A minimum wage")
   expect listed(tabs[0]) == ["Rent control (free market)", "Forget these sketches"]
   expect tabs[1].is_enabled("Undo")
 }
@@ -182,7 +176,7 @@ test "no copy of a forgotten sketch is left in storage, even from a damaged list
   tab = open_tab("/")
   tab.store(:local, "earlier", `[{"title":"An exam on coffee"`)
   tab.click("Quota")
-  reopen(tab, "Rent control")
+  open_example(tab, "Rent control")
   expect tab.stored_keys(:local).count(key => (tab.stored(:local, key) else "").contains("coffee"))
     == 2
   forget(tab)

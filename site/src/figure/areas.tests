@@ -1,13 +1,12 @@
 import ../rules/samples { AnySketch, demand, supply, textbook }
 import ../rules/sketch { Sketch }
-import ./path_reader { read_point }
+import ./path_reader { read_path }
 
 // Measures a path of polygons by the shoelace formula, knowing nothing of how it was made. Lengths
 // are in hundredths, as they're written, so that the measuring adds no error of its own.
 fn double_area(path: Str) -> Int {
   var total = 0
-  for piece in path.replace("Z", "").split('M') {
-    points = piece.words().list().map(read_point)
+  for points in read_path(path) {
     for i, from in points {
       to = points[(i + 1) % points.size]
       total += hundredths(from.x) * hundredths(to.y) - hundredths(to.x) * hundredths(from.y)

@@ -1,7 +1,7 @@
 import ../rules/policy { Kind }
 import ../rules/samples { AnySketch, demand, stepped, supply, textbook }
 import ../rules/sketch { Sketch }
-import ./path_reader { read_point }
+import ./path_reader { first_piece }
 
 fn labels(sketch: Sketch) -> List<Label> {
   draw(sketch.solve(), Look {})
@@ -112,14 +112,10 @@ fn are_apart(a: Patch, b: Patch) -> Bool {
   a.to.x <= b.from.x or b.to.x <= a.from.x or a.to.y <= b.from.y or b.to.y <= a.from.y
 }
 
-fn points_of(path: Str) -> List<Point> {
-  path.replace("Z", "").split('M').list()[1].words().list().map(read_point)
-}
-
 fn expect_nothing_covered(sketch: Sketch) {
   // A path is rounded to a hundredth.
   tags = paths(sketch, "tag")
-    .map(path => points_of(path))
+    .map(path => first_piece(path))
     .map(it => Patch { from: it[0].plus(0.01, 0.01), to: it[2].plus(-0.01, -0.01) })
 
   // "Demand" is the wider name, and measures 60 by 14 in Chromium.
@@ -134,7 +130,7 @@ fn expect_nothing_covered(sketch: Sketch) {
   }
 
   for pointer in paths(sketch, "pointer") {
-    spot = points_of(pointer)[0]
+    spot = first_piece(pointer)[0]
     expect tags.all(tag => are_apart(tag, Patch { from: spot, to: spot }))
   }
 }
@@ -172,10 +168,10 @@ test "a letter leaves room for the whole of a name, whose own letters are wide" 
 fn expect_tag_off_curves(sketch: Sketch, is_question: Bool) {
   outlines = draw(sketch.solve(), Look { is_question })
     .filter_map(mark => if mark is :outline(outline) { some(outline) } else { none })
-  tag = points_of(outlines.first_where(it => it.name == "tag")?.path else return)
+  tag = first_piece(outlines.first_where(it => it.name == "tag")?.path else return)
   box = Patch { from: tag[0].plus(-1.5, -1.5), to: tag[2].plus(1.5, 1.5) }
   for curve in outlines.filter(it => it.name == "curve") {
-    points = points_of(curve.path)
+    points = first_piece(curve.path)
     for i in 1..points.size {
       spots = List.filled_by(801, step => points[i - 1].toward(points[i], F64(step) / 800.0))
       expect spots.all(spot => are_apart(box, Patch { from: spot, to: spot }))
@@ -197,12 +193,12 @@ test "a $10 ceiling's tag is clear of supply, and still beside its line" {
 }
 
 test "a tag that's already clear of the curves stays where its policy puts it" {
-  expect points_of(paths(textbook(:tax, 600), "tag")[0])[0] == place(30, 12).plus(10.0, -32.0)
+  expect first_piece(paths(textbook(:tax, 600), "tag")[0])[0] == place(30, 12).plus(10.0, -32.0)
 }
 
 test "a tag that leaves a curve doesn't land on the bracket for what's unsold" {
   sketch = textbook(:floor, 1300)
   expect_tag_off_curves(sketch, false)
-  (tag, bracket) = (points_of(paths(sketch, "tag")[0]), points_of(paths(sketch, "excess")[0]))
+  (tag, bracket) = (first_piece(paths(sketch, "tag")[0]), first_piece(paths(sketch, "excess")[0]))
   expect are_apart(Patch { from: tag[0], to: tag[2] }, Patch { from: bracket[1], to: bracket[3] })
 }

@@ -1,7 +1,19 @@
 // Reads a path's text back, for the tests that check what's drawn.
 import ./marks { Mark, Point }
 
-pub fn read_point(text: Str) -> Point {
+// The points of each of a path's pieces.
+pub fn read_path(path: Str) -> List<List<Point>> { pieces_of(path).map(read_piece) }
+
+// The points of its first piece alone. A pointer's second is a dot, which is made of arcs.
+pub fn first_piece(path: Str) -> List<Point> { read_piece(pieces_of(path)[0]) }
+
+fn pieces_of(path: Str) -> List<Text> {
+  path.replace("Z", "").split('M').list()[1..].map(it => "{it}")
+}
+
+fn read_piece(piece: Text) -> List<Point> { piece.words().list().map(read_point) }
+
+fn read_point(text: Str) -> Point {
   numbers = text.split(',').list().map(it => it.to_float() else panic("a point is two numbers"))
   Point { x: numbers[0], y: numbers[1] }
 }
@@ -13,7 +25,7 @@ pub fn named_spot(drawn: [Mark], letter: Str) -> Point? {
   for mark in drawn {
     :outline(outline) = mark else continue
     if outline.name != "pointer" { continue }
-    ends = outline.path.split('M').list()[1].words().list().map(read_point)
+    ends = first_piece(outline.path)
     if ends[1].distance_to(place) < 0.01 { return ends[0] }
   }
 

@@ -5,7 +5,7 @@ import ../rules/money { Price, ticks_per_cent }
 import ../rules/solution { Solution }
 import ./frame { y_of }
 import ./marks { Mark, Point, Segment }
-import ./path_reader { named_spot, read_point }
+import ./path_reader { named_spot, read_path }
 
 // A space that lines enclose. Its area is in cents.
 pub data Space { letters: List<Text> = [], cents: F64 = 0.0, is_shaded: Bool = false }
@@ -18,9 +18,7 @@ fn paths_in(drawn: [Mark], names: [Text], solution: Solution) -> List<List<Point
   for mark in drawn {
     :outline(outline) = mark else continue
     if not names.any(name => outline.name.starts_with(name)) { continue }
-    for piece in outline.path.replace("Z", "").split('M').list()[1..] {
-      paths.push(piece.words().list().map(it => unrounded(read_point(it), solution)))
-    }
+    for points in read_path(outline.path) { paths.push(points.map(it => unrounded(it, solution))) }
   }
 
   paths

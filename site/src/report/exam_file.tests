@@ -4,6 +4,7 @@ import ../rules/exam { Exam }
 import ../rules/examples
 import ../rules/samples { exam_of, three_questions }
 import ../rules/version_search
+import ./html_reader { all_between, read_document }
 
 fn papers_of(exam: Exam) -> List<Paper> {
   found = exam.questions.map(question => version_search.find(question.sketch))
@@ -17,13 +18,8 @@ fn all_examples() -> Exam {
   exam
 }
 
-// What comes before the first section, and then each one.
-fn pieces(papers: [Paper], contents: Contents, colors: Palette = :color) -> List<Text> {
-  document(papers, contents, colors).text().split_text("<section>").list().map(it => "{it}")
-}
-
-fn all_between(html: Str, start: Str, end: Str) -> List<Text> {
-  html.split_text(start).list()[1..].map(it => "{it.cut_text(end).0}")
+fn sections_of(papers: [Paper], contents: Contents, colors: Palette = :color) -> List<Text> {
+  read_document(document(papers, contents, colors).text()).sections
 }
 
 fn words(html: Str) -> Text {
@@ -33,7 +29,7 @@ fn words(html: Str) -> Text {
 test "each version has its heading, and each question names its version and its marks" {
   set_time_limit(120s)
   contents = each(Contents.papers, Contents.keys)
-  sections = pieces(papers_of(all_examples()), contents)[1..]
+  sections = sections_of(papers_of(all_examples()), contents)
   expect sections.size == 24
   (key, name) = if contents == :keys { (" key", "") } else { ("", " Name:") }
   for i, section in sections {
@@ -53,10 +49,10 @@ test "each key answers the figure on its own version's paper" {
   set_time_limit(120s)
   (papers, colors) = (papers_of(all_examples()), each(Palette.color, Palette.black_and_white))
   (asked, answered) =
-    (pieces(papers, :papers, colors: colors), pieces(papers, :keys, colors: colors))
+    (sections_of(papers, :papers, colors: colors), sections_of(papers, :keys, colors: colors))
   for i in 0..24 {
     sketch = version_search.find(examples.all()[i % 8]).sketches[i / 8]
-    (solution, on_paper, on_key) = (sketch.solve(), asked[i + 1], answered[i + 1])
+    (solution, on_paper, on_key) = (sketch.solve(), asked[i], answered[i])
     todays = figure.draw(solution, Look { is_question: true, colors })
       .filter(mark => not (mark is :label(label) and label.text.starts_with("Complete the table")))
     expect on_paper.contains(svg.write(todays).text())
@@ -104,7 +100,7 @@ test "the papers' file has no shading, summary, answer or word on binding, even 
 
 test "all three of bread's keys say that its ceiling doesn't bind, and no other does" {
   set_time_limit(120s)
-  for i, section in pieces(papers_of(all_examples()), :keys)[1..] {
+  for i, section in sections_of(papers_of(all_examples()), :keys) {
     expect section.contains("not binding") == (i % 8 == 3)
   }
 }
@@ -112,7 +108,7 @@ test "all three of bread's keys say that its ceiling doesn't bind, and no other 
 test "a key gives a part's letters and working, and keeps a signed sum on one line" {
   var exam = three_questions()
   exam.update(exam.questions[0].asking(Blank { column: :change, measure: :buyers_pay }, 1))
-  key = pieces(papers_of(exam), :keys)[1]
+  key = sections_of(papers_of(exam), :keys)[0]
   expect key.contains("<b>$60</b><i>E + F</i>")
   expect key.contains(`<b><span class="sum">+$4</span></b>`)
   expect words(key).contains("From 30 to 50: ½ × 20 × ($12 − $6) = $60")

@@ -2,6 +2,7 @@ import ../rules/policy { Kind }
 import ../rules/samples { AnySketch }
 import ../rules/sketch { Wording }
 import ../rules/money
+import ./html_reader { all_between, question_and_key, read_document }
 
 test "a handout has no sum that could break at its sign or its fraction" (
   generated: AnySketch,
@@ -23,23 +24,20 @@ test "a handout has no sum that could break at its sign or its fraction" (
   }
 }
 
-fn between(html: Str, start: Str, end: Str) -> Text {
-  (html.cut_text(start).1 else panic("a part is missing")).cut_text(end).0
-}
-
 test "a key always says that a limit doesn't bind, and its question never does" (
   generated: AnySketch,
 ) {
   kind = each(Kind.ceiling, Kind.floor, Kind.quota)
   solution = AnySketch { ..generated, kind }.sketch().solve()
   html = document(solution, :color).text()
-  [head, question, key] = html.split_text("<section>").list() else panic("there are two sheets")
+  (question, key) = question_and_key(html)
   for part in ["svg", "thead", "p>"] {
-    expect between(key, "<{part}", "</{part}").contains("not binding")
+    expect all_between(key, "<{part}", "</{part}")[0].contains("not binding")
       == (solution.outcome == solution.free)
   }
 
-  expect not head.contains("binding") and not question.lower_ascii().contains("binding")
+  expect not read_document(html).head.contains("binding")
+  expect not question.lower_ascii().contains("binding")
   expect question.contains(`stroke="#5b34b8" stroke-width="2.5" stroke-dasharray="none"`)
   expect question.contains(`fill="#5b34b8"`) and question.contains("value them most")
   expect question.contains("licenses") == (kind == :quota)

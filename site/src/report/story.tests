@@ -5,6 +5,7 @@ import ../rules/samples { AnySketch, demand, supply, textbook }
 import ../rules/sketch { Sketch }
 import ./answers
 import ./handout
+import ./html_reader { read_document }
 import ../rules/blanks
 
 fn told(sketch: Sketch) -> Text { tell(sketch.solve()) }
@@ -115,8 +116,8 @@ fn policy_column(sketch: Sketch) -> Text {
 
 // How many of the saved question and key have the note.
 fn sheets_noting_middle(sketch: Sketch) -> Int {
-  sheets = handout.document(sketch.solve(), :color).text()
-  sheets.split_text("<section>").list().count(it => it.contains("the middle of their overlap"))
+  sheets = read_document(handout.document(sketch.solve(), :color).text()).sections
+  sheets.count(it => it.contains("the middle of their overlap"))
 }
 
 test "a limit that binds with no excess is said to move the price, and its table stays" {

@@ -2,7 +2,7 @@ import test_tabs { css, open_tab }
 import ../rules/link
 import ../rules/policy { Kind }
 import ../rules/samples { long_sums }
-import ./steps { enter, legend }
+import ./steps { enter, legend, open_example }
 
 with test_tabs
 
@@ -49,8 +49,7 @@ test "both sheets say when a quota takes the top of an upright piece" {
   )
 
   tab = open_tab("/")
-  tab.click("Examples")
-  tab.click("Concert tickets, step by step")
+  open_example(tab, "Concert tickets, step by step")
   tab.click("Quota")
   enter(tab, "Most units allowed", quota)
   if is_sold { tab.click("The government sells the licenses") }

@@ -2,15 +2,9 @@
 import json
 import test_tabs { BrowserTab, TestFile, becomes_true, css, open_blank_tab }
 import ../rules/exam { Exam }
-import ./steps { enter }
+import ./steps { copied_link, enter }
 
 pub fn show_exam(tab: BrowserTab) { tab.click(css("[role=tab]", showing: "Exam")) }
-
-pub fn open_example(tab: BrowserTab, title: Str) {
-  tab.click("Sketch")
-  tab.click("Examples")
-  tab.click(css("[role=menuitem]", text: title))
-}
 
 // Opens the page at its Exam tab, with this exam saved.
 pub fn open_exam(exam: Exam) -> BrowserTab {
@@ -77,4 +71,9 @@ pub fn saved_files(tab: BrowserTab) -> List<TestFile> {
   tab.click("Save the keys")
   expect becomes_true(10s, () => tab.downloads().size == before + 2)
   tab.downloads()[before..]
+}
+
+pub fn copy_exam_link(tab: BrowserTab) -> Text {
+  tab.click("Copy a link to this exam")
+  copied_link(tab)
 }

@@ -1,12 +1,13 @@
 import test_tabs { BrowserTab, TestFile, becomes_true, css, open_tab }
 import unicode
 import extra/data_table/clipboard_text
+import ../report/html_reader { question_and_key }
 import ../rules/policy { Kind }
 import ../rules/samples { textbook }
 import ../rules/sketch { Wording }
 import ./exam_steps { saved_files, show_exam }
 import ./png_reader { Bitmap, Color }
-import ./steps { legend, policy_tag }
+import ./steps { copied_link, legend, policy_tag }
 
 with test_tabs
 
@@ -230,7 +231,7 @@ test "a subsidy's key explains the shading that both sides share, and a tax's do
 
 test "the handout has its answers on the second sheet only" {
   sheets = download(open_tab("/"), "Save the question and its key").text()
-  [_, question, key] = sheets.split_text("<section>").list() else panic("there are two sheets")
+  (question, key) = question_and_key(sheets)
   expect key.contains("Price buyers pay<small></small></th><td><b>$8</b><i></i></td><td><b>$12</b>")
   expect question.contains("<svg") and question.contains("With a tax of $6 a unit")
   for answer in [
@@ -280,7 +281,7 @@ test "a handout in black and white is hatched, on its key only" {
   tab = open_tab("/")
   tab.click("Black and white")
   sheets = download(tab, "Save the question and its key").text()
-  [_, question, key] = sheets.split_text("<section>").list() else panic("there are two sheets")
+  (question, key) = question_and_key(sheets)
   expect key.contains("url(#rising)") and not question.contains("url(#")
 }
 
@@ -297,8 +298,7 @@ test "a copied link opens the same sketch in another browser" {
   tab = open_tab("/")
   tab.click("Floor")
   pick(tab, "Copy a link to this sketch")
-  copied = tab.copied() else ""
-  other = open_tab("/#{copied.cut('#').1 else ""}", browser: "colleague")
+  other = open_tab(copied_link(tab), browser: "colleague")
   expect policy_tag(other) == "Floor $10" and legend(other) == legend(tab)
 }
 

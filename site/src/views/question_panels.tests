@@ -1,10 +1,10 @@
 import test_tabs { css }
 import ../rules/samples { exam_of, example, level, textbook, three_questions }
 import ./exam_steps {
-  choose_three_parts, exam_marks, has_message, open_exam, open_example, part_answers, show_exam,
-  sizes, view_question,
+  choose_three_parts, exam_marks, has_message, open_exam, part_answers, show_exam, sizes,
+  view_question,
 }
-import ./steps { enter }
+import ./steps { enter, open_example }
 import ../rules/sketch
 
 with test_tabs

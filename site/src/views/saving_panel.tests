@@ -5,8 +5,8 @@ import ../rules/link
 import ../rules/sketch { Sketch, Wording }
 import ../rules/version_search
 import ./exam_steps {
-  await_versions, bread, coffee, expect_questions, has_message, rent, open_exam, pick_versions,
-  saved_files, show_exam,
+  await_versions, bread, coffee, copy_exam_link, expect_questions, has_message, rent, open_exam,
+  pick_versions, saved_files, show_exam,
 }
 
 with test_tabs
@@ -120,23 +120,18 @@ test "just the questions whose titles have a digit are named, in any script or p
   }
 }
 
-fn copied_link(tab: BrowserTab) -> Text {
-  tab.click("Copy a link to this exam")
-  "/#{(tab.copied() else "").cut('#').1 else ""}"
-}
-
 test "an exam's link gives the same files in another browser" {
   set_time_limit(5m)
   tab = open_exam(exam_of(examples.all()))
   tab.type("Exam title", "Midterm")
   tab.click("Total as a change")
   pick_versions(tab, "Three")
-  other = open_tab(copied_link(tab), browser: "colleague")
+  other = open_tab(copy_exam_link(tab), browser: "colleague")
   expect saved_files(other) == saved_files(tab) and other.address() == "/"
 }
 
 test "a link replaces the exam and not the sketch, and can be undone" {
-  address = copied_link(open_exam(exam_of([example("Rent")])))
+  address = copy_exam_link(open_exam(exam_of([example("Rent")])))
   tab = open_exam(three_questions())
   tab.visit(address)
   expect_questions(tab, [rent])
@@ -148,7 +143,7 @@ test "a link replaces the exam and not the sketch, and can be undone" {
 }
 
 test "a link with its second half cut off is refused, and the exam stays" {
-  address = copied_link(open_exam(exam_of(examples.all())))
+  address = copy_exam_link(open_exam(exam_of(examples.all())))
   tab = open_exam(three_questions())
   tab.visit(address.first_bytes(address.size / 2))
   expect has_message(tab, "That link is damaged")

@@ -13,3 +13,15 @@ pub fn enter(tab: BrowserTab, field: Str, text: Str) {
   tab.type(field, text)
   tab.press("enter")
 }
+
+// Opens an example, or an earlier sketch, by its title.
+pub fn open_example(tab: BrowserTab, title: Str) {
+  tab.click("Sketch")
+  tab.click("Examples")
+  tab.click(css("[role=menuitem]", showing: title))
+}
+
+// The link that's on the clipboard, as an address for a tab to visit.
+pub fn copied_link(tab: BrowserTab) -> Text {
+  "/#{tab.copied()?.cut('#').1 else panic("no link was copied")}"
+}
