@@ -148,7 +148,7 @@ test "a low floor's tag doesn't cover the name of demand" {
   expect_nothing_covered(textbook(:floor, 100))
 }
 
-test "nor does a letter cover that name" {
+test "a letter doesn't cover the name of demand, when supply is low" {
   low = Sketch(demand([(0, 20), (19, 0)]), supply([(0, 1), (8, 4), (20, 4)]))
   expect_nothing_covered(low.with_policy(:subsidy, 450))
 }

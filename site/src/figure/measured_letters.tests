@@ -60,7 +60,7 @@ test "a corner that a subsidy's price cuts off, within half a unit of the axis, 
   expect keyed(sketch, "Net revenue")[1] == "−$45 −(B + C + D + E + F)"
 }
 
-test "so does one in the last half unit, in a version whose original has none" {
+test "a corner that's cut off in the last half unit has a letter, when only a version has it" {
   original = on_20_units([(0, 20), (10, 0)], [(5, 0), (5, 20)]).with_policy(:subsidy, 200)
   sketch = version_search.find(original).sketches[2]
   expect sketch.supply == supply([(4, 0), (4, 20)]) and sketch.policy.amount == 100
@@ -114,7 +114,7 @@ test "on a ready figure, each shaded cell has one letter, and an answer's cells 
 }
 
 // A curve crosses a price partway through a unit most often where it's steep and units are few.
-test "so it is under every subsidy, whatever the curves' slopes" {
+test "each cell has one letter and measures up under every ready subsidy, whatever the slopes" {
   set_time_limit(120s)
   (fall, rise, quantity) = (each(0, 1, 2, 3, 5), each(0, 1, 2, 3, 5), each(1, 2))
   drawn = on_20_units(

@@ -15,7 +15,7 @@ test "a ceiling isn't tidy if its shortage had to be rounded" {
   expect not lands_on_whole_units(textbook(:ceiling, 650).solve())
 }
 
-test "nor is a limit tidy if the trade was rounded, with it or without it" {
+test "a limit isn't tidy if the trade was rounded, with it or without it" {
   // Sellers offer 25 units at $5, and 33⅓ at $6.
   steeper = textbook(:ceiling, 500).with_curve(supply([(0, 2), (20, 14)]))
   expect lands_on_whole_units(steeper.solve())

@@ -61,7 +61,7 @@ test "a version is ready, and is on gridlines if the original is" {
   expect not can_follow(off, textbook(:tax, 500))
 }
 
-test "so are the other numbers on its axes, if the original's are" {
+test "the other numbers on a version's axes are on gridlines if the original's are" {
   halfway = wider().with_policy(:ceiling, 1050)
   expect not can_follow(textbook(:ceiling, 1000), halfway)
   expect can_follow(textbook(:ceiling, 950), halfway)

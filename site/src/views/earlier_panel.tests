@@ -86,7 +86,7 @@ test "once the list is forgotten, neither Undo nor Redo brings an exam back" {
   expect tab.value("Exam title") == "3" and listed(tab) == []
 }
 
-test "nor does a tab that missed the forgetting" {
+test "a tab that missed the list's forgetting can't bring an exam back" {
   tab = open_exam(Exam())
   open_links(tab, 3)
   tab.store(:local, "exams", none, is_heard: false)
@@ -298,7 +298,7 @@ test "whatever she does, a link loses no exam until five more are replaced" {
   expect_nothing_lost(List.filled_by(80, _ => any_step(edit rng)))
 }
 
-test "Undo and Redo lose none either, however far back they go" {
+test "Undo and Redo lose no exam, however far back they go" {
   set_time_limit(5m)
   var rng = random.new(each(1, 2, 3))
   made = List.filled_by(30, _ => Step.change(any_change(edit rng)))

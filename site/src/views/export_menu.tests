@@ -97,7 +97,7 @@ const drawing_attributes: List<Text> = [
 
 fn attribute_in(tag: Str, name: Str) -> Text? { (try tag.cut_text(" {name}=\"").1).cut('"').0 }
 
-test "the SVG file draws each mark just as the screen does, in every version" {
+test "the SVG file draws each mark just as the screen does, on the key or the question" {
   set_time_limit(120s)
   tab = open_tab("/")
   tab.click(each("Subsidy", "Question", "Black and white"))
@@ -119,7 +119,7 @@ test "the SVG file draws each mark just as the screen does, in every version" {
   }
 }
 
-test "the PNG file is three times the figure's size, and is named for its version" {
+test "the PNG file is three times the figure's size, and its name says which sheet it is" {
   set_time_limit(120s)
   tab = open_tab("/")
   tab.click("Question")
