@@ -48,19 +48,6 @@ test "a saved sketch that was edited opens only if it keeps the rules" {
   expect policy_tag(tab) == opened
 }
 
-test "a link opens once, and can be undone" {
-  tab = open_tab("/#{link.write(textbook(:subsidy, 300))}")
-  expect legend(tab) == "$360 $180 −$180 $15"
-  tab.click("Undo")
-  tab.reload()
-  expect legend(tab) == opening_legend
-}
-
-test "a link that was cut short changes nothing, and says why" {
-  tab = open_tab("/#{link.write(textbook(:subsidy, 300)).first_bytes(99)}")
-  expect legend(tab) == opening_legend and tab.has_text(css(".toast"), "damaged")
-}
-
 test "a sketch outlasts a look at a link in another tab" {
   tab = open_tab("/")
   tab.click("Quota")

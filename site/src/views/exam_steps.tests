@@ -77,3 +77,12 @@ pub fn copy_exam_link(tab: BrowserTab) -> Text {
   tab.click("Copy a link to this exam")
   copied_link(tab)
 }
+
+pub fn answers_by_version(tab: BrowserTab, number: Int) -> List<Text> {
+  await_versions(tab)
+  view_question(tab, number)
+  ["A", "B", "C"].map(letter => {
+    tab.click("Version {letter}")
+    part_answers(tab)
+  })
+}

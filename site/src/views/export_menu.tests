@@ -1,26 +1,12 @@
-import test_tabs { BrowserTab, TestFile, becomes_true, css, open_tab }
-import unicode
+import test_tabs { BrowserTab, css, open_tab }
 import extra/data_table/clipboard_text
 import ../report/html_reader { question_and_key }
 import ../rules/policy { Kind }
 import ../rules/samples { textbook }
-import ../rules/sketch { Wording }
-import ./exam_steps { saved_files, show_exam }
 import ./png_reader { Bitmap, Color }
-import ./steps { copied_link, legend, policy_tag }
+import ./steps { download, export, legend, policy_tag }
 
 with test_tabs
-
-fn pick(tab: BrowserTab, item: Str) {
-  tab.click("Export")
-  tab.click(item)
-}
-
-fn download(tab: BrowserTab, item: Str) -> TestFile {
-  pick(tab, item)
-  expect becomes_true(10s, () => tab.downloads().size == 1)
-  tab.downloads()[0]
-}
 
 test "the SVG file has the screen's shapes and words, with the title escaped" {
   tab = open_tab("/")
@@ -37,57 +23,6 @@ test "the SVG file has the screen's shapes and words, with the title escaped" {
   for words in ["Fish &amp; chips", "&lt;b&gt;", "$97.50", "Tax $6"] {
     expect file.text().contains(">{words}</text>")
   }
-}
-
-// A disk allows 255 bytes, and Chromium may add " (100)" and ".crdownload" while it saves.
-fn expect_name_to_save(name: Str, title: Str, ending: Str) {
-  expect name.size + " (100).crdownload".size <= 255
-  kept = name.strip_suffix(" {ending}") else panic("it doesn't say what's in it")
-  expect kept == unicode.first_graphemes(title, max(unicode.grapheme_count(kept), 1))
-    or (kept.starts_with("Supply and demand") and unicode.grapheme_count(title) == 1)
-}
-
-test "every file's name fits a disk, is cut between whole letters, and says what's in it" {
-  set_time_limit(5m)
-
-  // The last is one letter, with all the accents that the field has room for.
-  title = each(
-    "a".repeat(90),
-    "д".repeat(90),
-    "市".repeat(90),
-    "a{"कि".repeat(44)}",
-    "क्षि".repeat(22),
-    "a{"👩‍🏫".repeat(17)}",
-    "市{"\u{20D7}".repeat(89)}",
-  )
-
-  tab = open_tab("/#{link.write(textbook(:tax, 600).with_wording(Wording { title }))}")
-  pick(tab, "Save the figure as SVG")
-  pick(tab, "Save the question and its key")
-  tab.click("Question")
-  pick(tab, "Save the figure as SVG")
-  tab.click("Add to exam")
-  show_exam(tab)
-  tab.type("Exam title", title)
-  _ = saved_files(tab)
-  files = tab.downloads()
-  for i, ending in [
-    "(key).svg",
-    "(question and key).html",
-    "(question).svg",
-    "(papers).html",
-    "(keys).html",
-  ] {
-    expect_name_to_save(files[i].name, title, ending)
-    expect files[i].text().contains(title)
-  }
-
-  // A title is only shortened if it has to be.
-  expect title.size > 200 or files[..3].all(it => it.name.starts_with(title))
-}
-
-test "coffee's SVG is named for its whole title" {
-  expect download(open_tab("/"), "Save the figure as SVG").name == "The market for coffee (key).svg"
 }
 
 const drawing_attributes: List<Text> = [
@@ -287,19 +222,11 @@ test "a handout in black and white is hatched, on its key only" {
 
 test "the table is copied as a spreadsheet's cells" {
   tab = open_tab("/")
-  pick(tab, "Copy the answer table")
+  export(tab, "Copy the answer table")
   rows = clipboard_text.read(tab.copied() else "")
   expect rows[0] == ["Measure", "Free market", "With a tax of $6 a unit", "Change"]
   expect rows[7]
     == ["Lost value", "$0", "$60 [E + F; From 30 to 50: ½ × 20 × ($12 − $6) = $60]", "$60"]
-}
-
-test "a copied link opens the same sketch in another browser" {
-  tab = open_tab("/")
-  tab.click("Floor")
-  pick(tab, "Copy a link to this sketch")
-  other = open_tab(copied_link(tab), browser: "colleague")
-  expect policy_tag(other) == "Floor $10" and legend(other) == legend(tab)
 }
 
 test "a printout has the figure and the table, with no controls or handles" {

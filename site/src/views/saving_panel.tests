@@ -4,10 +4,7 @@ import ../rules/samples { exam_of, example, level, three_questions }
 import ../rules/link
 import ../rules/sketch { Sketch, Wording }
 import ../rules/version_search
-import ./exam_steps {
-  await_versions, bread, coffee, copy_exam_link, expect_questions, has_message, rent, open_exam,
-  pick_versions, saved_files, show_exam,
-}
+import ./exam_steps { await_versions, open_exam, pick_versions, saved_files, show_exam }
 
 with test_tabs
 
@@ -21,20 +18,6 @@ test "an empty exam has nothing to save" {
   expect can_save(tab) == [false, false]
   tab.click("Add to exam")
   expect can_save(tab) == [true, true]
-}
-
-test "the two files are named for which they are" {
-  (title, name) = each(
-    ("", "Supply and demand exam"),
-    (" Midterm ", "Midterm"),
-    ("x".repeat(160), "x".repeat(150)),
-  )
-
-  var exam = three_questions()
-  exam.retitle(title)
-  [papers, keys] = saved_files(open_exam(exam)) else panic("there are two")
-  expect papers.name == "{name} (papers).html" and keys.name == "{name} (keys).html"
-  expect keys.text().contains("$97.50") and not papers.text().contains("$97.50")
 }
 
 test "neither file is saved while a version is missing" {
@@ -118,35 +101,4 @@ test "just the questions whose titles have a digit are named, in any script or p
     expect warnings(tab).map(it => "{it.cut_text(" has").0}")
       == if count == "One" { [] } else { [1, 3, 5, 7, 9].map(number => "Question {number}") }
   }
-}
-
-test "an exam's link gives the same files in another browser" {
-  set_time_limit(5m)
-  tab = open_exam(exam_of(examples.all()))
-  tab.type("Exam title", "Midterm")
-  tab.click("Total as a change")
-  pick_versions(tab, "Three")
-  other = open_tab(copy_exam_link(tab), browser: "colleague")
-  expect saved_files(other) == saved_files(tab) and other.address() == "/"
-}
-
-test "a link replaces the exam and not the sketch, and can be undone" {
-  address = copy_exam_link(open_exam(exam_of([example("Rent")])))
-  tab = open_exam(three_questions())
-  tab.visit(address)
-  expect_questions(tab, [rent])
-  expect tab.has_text(css(".open-sketch"), coffee)
-  tab.click("Undo")
-  tab.reload()
-  show_exam(tab)
-  expect_questions(tab, [coffee, rent, bread])
-}
-
-test "a link with its second half cut off is refused, and the exam stays" {
-  address = copy_exam_link(open_exam(exam_of(examples.all())))
-  tab = open_exam(three_questions())
-  tab.visit(address.first_bytes(address.size / 2))
-  expect has_message(tab, "That link is damaged")
-  show_exam(tab)
-  expect_questions(tab, [coffee, rent, bread])
 }

@@ -1,5 +1,5 @@
 // Steps and readings that the page tests share.
-import test_tabs { BrowserTab, css }
+import test_tabs { BrowserTab, TestFile, becomes_true, css }
 
 // The amounts in the figure's legend: buyers, sellers, government and lost.
 pub fn legend(tab: BrowserTab) -> Text { tab.texts(css(".legend-amount")).join(" ") }
@@ -24,4 +24,15 @@ pub fn open_example(tab: BrowserTab, title: Str) {
 // The link that's on the clipboard, as an address for a tab to visit.
 pub fn copied_link(tab: BrowserTab) -> Text {
   "/#{tab.copied()?.cut('#').1 else panic("no link was copied")}"
+}
+
+pub fn export(tab: BrowserTab, item: Str) {
+  tab.click("Export")
+  tab.click(item)
+}
+
+pub fn download(tab: BrowserTab, item: Str) -> TestFile {
+  export(tab, item)
+  expect becomes_true(10s, () => tab.downloads().size == 1)
+  tab.downloads()[0]
 }
