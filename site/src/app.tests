@@ -91,6 +91,20 @@ test "a limit that doesn't bind changes nothing, and is labeled that way" {
   expect legend(tab) == free_legend and tab.count(css(".area")) == 2
 }
 
+test "the table, the figure and the summary agree on a shortage of one unit, and of none" {
+  (cents, traded, shortage, tags, ending): (Int, Text, Text, List<Text>, Text) = each(
+    (792, "49", "1", ["Shortage 1"], "there's a shortage of 1 unit."),
+    (795, "50", "0", [], "leaves no shortage."),
+  )
+
+  tab = open_tab("/#{link.write(textbook(:ceiling, cents))}")
+  column = tab.texts(css(".after strong"))
+  expect tab.texts(css(".verdict")) == ["Binding"] and column[0] == traded and column[3] == shortage
+  expect tab.texts(css(".after small"))[1] == "50 wanted − {traded} offered"
+  expect tab.texts(css(".excess-name")) == tags and tab.count(css(".excess")) == tags.size
+  expect tab.texts(css(".story"))[0].ends_with(ending)
+}
+
 test "an awkward figure says so, and is tidied in one step" {
   tab = open_tab("/")
   expect tab.is_visible("Ready for an exam") and not tab.is_visible("Tidy up")

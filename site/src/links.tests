@@ -2,10 +2,10 @@
 import test_tabs { css, open_tab }
 import ./rules/examples
 import ./rules/link
-import ./rules/samples { exam_of, example, textbook, three_questions }
+import ./rules/samples { exam_of, example, textbook, three_questions, titled }
 import ./views/exam_steps {
-  bread, coffee, copy_exam_link, expect_questions, has_message, open_exam, pick_versions, rent,
-  saved_files, show_exam,
+  bread, coffee, copy_exam_link, expect_questions, has_message, link_to, listed, open_exam,
+  pick_versions, rent, saved_files, show_exam,
 }
 import ./views/steps { copied_link, export, legend, opening_legend, policy_tag }
 
@@ -61,4 +61,14 @@ test "an exam's link with its second half cut off is refused, and the exam stays
   expect has_message(tab, "That link is damaged")
   show_exam(tab)
   expect_questions(tab, [coffee, rent, bread])
+}
+
+test "an exam's link lists no empty exam, and only shows the Exam tab if it's already open" {
+  tab = open_tab(link_to(titled("First")))
+  expect has_message(tab, "This is the link's exam. Undo brings back the one before.")
+  expect listed(tab) == []
+  tab.reload()
+  tab.visit(link_to(titled("First")))
+  expect tab.value("Exam title") == "First" and tab.count(css(".toast")) == 0
+  expect listed(tab) == [] and tab.is_disabled("Undo")
 }

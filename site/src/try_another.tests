@@ -2,11 +2,10 @@
 import json
 import test_tabs { BrowserTab, css, open_tab, wait }
 import ./report/html_reader { all_between, read_document }
-import ./rules/exam_link
 import ./rules/examples
 import ./rules/samples { exam_of, example, level, three_questions }
 import ./views/exam_steps {
-  answers_by_version, await_versions, copy_exam_link, exam_marks, has_message, open_exam,
+  answers_by_version, await_versions, copy_exam_link, exam_marks, has_message, link_to, open_exam,
   part_answers, pick_versions, saved_files, show_exam, sizes, view_question,
 }
 import ./views/steps { enter, policy_tag }
@@ -96,6 +95,22 @@ test "three presses give three more tables, and three steps of Undo bring back t
     tab.click("Undo")
     expect tab.texts(css(".choice label")) == earlier
   }
+}
+
+test "presses on coffee's B and then its C give the figures that they always have" {
+  set_time_limit(120s)
+  tab = open_exam(exam_of([example("coffee")]))
+  pick_versions(tab, "Three")
+  tab.click("Version B")
+  for buyers_gains in ["$27.50", "$32.50"] {
+    swap(tab)
+    expect part_answers(tab) == "15 | $13 | $3 | {buyers_gains} | $15 | $150 | $150"
+  }
+
+  tab.click("Version C")
+  swap(tab)
+  expect policy_tag(tab) == "Tax $3"
+  expect part_answers(tab) == "20 | $11 | $8 | $47.50 | $20 | $60 | $15"
 }
 
 test "a picked figure outlasts new parts, marks and a move, but not a different sketch" {
@@ -241,7 +256,7 @@ test "a late figure doesn't land in a link's exam, or bring back one that was fo
   linked.retitle("Final")
   tab.click("Try another")
   if each(true, false) {
-    tab.visit("/#{exam_link.write(linked)}")
+    tab.visit(link_to(linked))
     wait(1m)
     expect tab.stored(:local, "exam") == json.encode(linked)
   } else {

@@ -71,3 +71,25 @@ test "every file's name fits a disk, is cut between whole letters, and says what
   // A title is only shortened if it has to be.
   expect title.size > 200 or files[..3].all(it => it.name.starts_with(title))
 }
+
+test "a sketch with no title is saved as Supply and demand" {
+  tab = open_tab("/#{link.write(textbook(:tax, 600))}")
+  expect download(tab, "Save the figure as SVG").name == "Supply and demand (key).svg"
+}
+
+test "a sketch's long title is cut as far as each name needs, and an exam's at 150 bytes" {
+  title = "市".repeat(90)
+  tab = open_tab("/#{link.write(textbook(:tax, 600).with_wording(Wording { title }))}")
+  export(tab, "Save the figure as SVG")
+  export(tab, "Save the question and its key")
+  tab.click("Add to exam")
+  show_exam(tab)
+  tab.type("Exam title", title)
+  _ = saved_files(tab)
+  expect tab.downloads().map(file => file.name) == [
+    "{"市".repeat(76)} (key).svg",
+    "{"市".repeat(71)} (question and key).html",
+    "{"市".repeat(50)} (papers).html",
+    "{"市".repeat(50)} (keys).html",
+  ]
+}

@@ -1,3 +1,5 @@
+import crc
+import ../rules/examples
 import ../rules/policy { Kind }
 import ../rules/samples { AnySketch }
 import ../rules/sketch { Wording }
@@ -41,4 +43,10 @@ test "a key always says that a limit doesn't bind, and its question never does" 
   expect question.contains(`stroke="#5b34b8" stroke-width="2.5" stroke-dasharray="none"`)
   expect question.contains(`fill="#5b34b8"`) and question.contains("value them most")
   expect question.contains("licenses") == (kind == :quota)
+}
+
+// Change this number only if the file is meant to change.
+test "the examples give the same handouts from one release to the next" {
+  files = examples.all().map(it => "{document(it.solve(), :color).text()}")
+  expect crc.crc32(0, files.join("")) == 113_358_481
 }

@@ -138,6 +138,15 @@ test "both sheets note a price that's the middle of an overlap, whether or not a
   expect sheets_noting_middle(upright_together(kind, amount)) == 2
 }
 
+test "a tax on curves that are upright together is ready, and notes only the free price" {
+  sketch = upright_together(:tax, 400)
+  expect tidy.is_tidy(sketch.solve())
+  expect policy_column(sketch) == "50 $12 $8 $200 $200 $200 $0 $600"
+  expect notes(sketch.solve()) == [
+    "Where both curves are upright together, the free market's price is the middle of their overlap.",
+  ]
+}
+
 test "a ceiling whose shortage rounds to nothing tells of none, and has no such note" {
   sketch = Sketch(demand([(0, 20), (5, 0)]), supply([(0, 1), (6, 20)]), axes: Axes {
     quantity: :to_20,

@@ -154,3 +154,9 @@ pub fn try_another(edit exam: Exam, at: Size, version: Version, found: [Versions
   (press, sketch) = press_on(exam, at, version, found)
   exam.swap(press, sketch, found)
 }
+
+pub fn titled(title: Str) -> Exam {
+  var built = exam_of([example("Rent")])
+  built.retitle(title)
+  built
+}

@@ -156,6 +156,22 @@ test "every example has other figures for B and for C, which are fair and never 
   expect count_swaps(examples.all()[each(0..8)], [:c, :c, :b, :c, :b, :b]) == 6
 }
 
+// Printed papers depend on these figures too, so don't change the number.
+test "presses on every example give the figures that they always did, in the same order" {
+  set_time_limit(5m)
+  var checksum: u32 = 0
+  for sketch in examples.all() {
+    var current = find(sketch)
+    for version in [Version.c, :b, :b] {
+      other = find_another(current, version) else panic("every example has other figures")
+      current = current.swapped(version, other) else panic("the search checks what it finds")
+      checksum = crc.crc32(checksum, json.encode((other.demand, other.supply, other.policy.amount)))
+    }
+  }
+
+  expect checksum == 2_312_626_148
+}
+
 test "the other figures for any ready one are fair, and never come back" (generated: AnySketch) {
   set_time_limit(5m)
   if tidy.suggested_amounts(generated.sketch()).first() is some(original) {

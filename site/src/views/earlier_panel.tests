@@ -2,24 +2,14 @@ import json
 import random
 import test_tabs { BrowserTab, css, open_tab, wait }
 import ../rules/exam { Exam }
-import ../rules/exam_link
-import ../rules/samples { exam_of, example, three_questions }
+import ../rules/samples { exam_of, example, three_questions, titled }
 import ./exam_steps {
-  await_versions, bread, coffee, exam_marks, has_message, questions, rent, open_exam, part_answers,
-  pick_versions, saved_files, show_exam, view_question,
+  await_versions, bread, coffee, exam_marks, has_message, link_to, listed, open_exam, part_answers,
+  pick_versions, questions, rent, saved_files, show_exam, view_question,
 }
+import ./steps { open_example }
 
 with test_tabs
-
-fn titled(title: Str) -> Exam {
-  var built = exam_of([example("Rent")])
-  built.retitle(title)
-  built
-}
-
-fn link_to(linked: Exam) -> Text { "/#{exam_link.write(linked)}" }
-
-fn listed(tab: BrowserTab) -> List<Text> { tab.texts(css(".earlier-exams .title")) }
 
 test "an exam that a link replaced in a tab that's since closed can be had back, whole" {
   set_time_limit(5m)
@@ -92,6 +82,31 @@ test "a tab that missed the list's forgetting can't bring an exam back" {
   tab.store(:local, "exams", none, is_heard: false)
   tab.click(each("Undo", "Open earlier exam 1"))
   expect tab.value("Exam title") == "3" and listed(tab) == []
+}
+
+test "forgetting the sketches or the exams leaves the other list, and its Undo, alone" {
+  tab = open_tab(link_to(titled("First")))
+  tab.reload()
+  for title in ["First", "Second"] { tab.visit(link_to(titled(title))) }
+  expect listed(tab) == ["First"]
+  tab.click("Sketch")
+  tab.click("Quota")
+  open_example(tab, "Rent control")
+  tab.click("Examples")
+  tab.click("Forget these sketches")
+  show_exam(tab)
+  expect listed(tab) == ["First"] and tab.is_enabled("Undo")
+
+  tab.click("Sketch")
+  tab.click("Free")
+  open_example(tab, "A minimum wage")
+  show_exam(tab)
+  forget_listed(tab, "Forget them")
+  expect tab.value("Exam title") == "Second" and listed(tab) == [] and tab.is_disabled("Undo")
+  tab.click("Sketch")
+  expect tab.is_enabled("Undo")
+  tab.click("Examples")
+  expect tab.texts(css(".earlier button")) == ["Rent control (free market)"]
 }
 
 test "a row says what's in its exam" {

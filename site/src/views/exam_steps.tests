@@ -2,6 +2,7 @@
 import json
 import test_tabs { BrowserTab, TestFile, becomes_true, css, open_blank_tab }
 import ../rules/exam { Exam }
+import ../rules/exam_link
 import ./steps { copied_link, enter }
 
 pub fn show_exam(tab: BrowserTab) { tab.click(css("[role=tab]", showing: "Exam")) }
@@ -86,3 +87,7 @@ pub fn answers_by_version(tab: BrowserTab, number: Int) -> List<Text> {
     part_answers(tab)
   })
 }
+
+pub fn link_to(linked: Exam) -> Text { "/#{exam_link.write(linked)}" }
+
+pub fn listed(tab: BrowserTab) -> List<Text> { tab.texts(css(".earlier-exams .title")) }

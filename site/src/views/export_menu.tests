@@ -4,7 +4,7 @@ import ../report/html_reader { question_and_key }
 import ../rules/policy { Kind }
 import ../rules/samples { textbook }
 import ./png_reader { Bitmap, Color }
-import ./steps { download, export, legend, policy_tag }
+import ./steps { download, export, legend, open_example, policy_tag }
 
 with test_tabs
 
@@ -220,13 +220,30 @@ test "a handout in black and white is hatched, on its key only" {
   expect key.contains("url(#rising)") and not question.contains("url(#")
 }
 
-test "the table is copied as a spreadsheet's cells" {
-  tab = open_tab("/")
+fn copied_table(tab: BrowserTab) -> List<List<Text>> {
   export(tab, "Copy the answer table")
-  rows = clipboard_text.read(tab.copied() else "")
+  clipboard_text.read(tab.copied() else "")
+}
+
+test "the table is copied as a spreadsheet's cells" {
+  rows = copied_table(open_tab("/"))
   expect rows[0] == ["Measure", "Free market", "With a tax of $6 a unit", "Change"]
   expect rows[7]
     == ["Lost value", "$0", "$60 [E + F; From 30 to 50: ½ × 20 × ($12 − $6) = $60]", "$60"]
+}
+
+test "the copied table is the key's even from the question, and its columns follow the policy" {
+  tab = open_tab("/")
+  open_example(tab, "A generous cap on bread")
+  tab.click("Question")
+  capped = copied_table(tab)
+  expect capped[0][2] == "With a price ceiling of $7 (not binding)" and capped[4][0] == "Shortage"
+  expect capped[5][0] == "Buyers' gains" and capped[5][2].starts_with("$250 [A + B;")
+
+  tab.click("Free")
+  free = copied_table(tab)
+  expect free.all(row => row.size == 2 and row[0] != "Shortage")
+  expect free[4][0] == "Buyers' gains" and free[4][1].starts_with("$250 [A;")
 }
 
 test "a printout has the figure and the table, with no controls or handles" {
