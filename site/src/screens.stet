@@ -1,5 +1,5 @@
 // Whether the sketch or the exam is showing. Undo and Redo act on the one that is.
-import ./exam_workspace
+import ./exam_history
 import ./workspace
 
 pub table Screen | label: Str {
@@ -9,8 +9,8 @@ pub table Screen | label: Str {
 
 pub var showing = Screen.sketch
 
-pub live can_undo = if @showing == :exam { exam_workspace.can_undo } else { workspace.can_undo }
-pub live can_redo = if @showing == :exam { exam_workspace.can_redo } else { workspace.can_redo }
+pub live can_undo = if @showing == :exam { exam_history.can_undo } else { workspace.can_undo }
+pub live can_redo = if @showing == :exam { exam_history.can_redo } else { workspace.can_redo }
 
 // Each starts at its top, even if it's opened from far down the other.
 pub fn show(screen: Screen) {
@@ -19,9 +19,9 @@ pub fn show(screen: Screen) {
 }
 
 pub fn step_back() {
-  if @showing == :exam { exam_workspace.step_back() } else { workspace.step_back() }
+  if @showing == :exam { exam_history.step_back() } else { workspace.step_back() }
 }
 
 pub fn step_forward() {
-  if @showing == :exam { exam_workspace.step_forward() } else { workspace.step_forward() }
+  if @showing == :exam { exam_history.step_forward() } else { workspace.step_forward() }
 }

@@ -1,6 +1,7 @@
 // Finds the exam's versions in the background, one question at a time, and other figures for them.
 import worker
 import widgets/toasts
+import ./exam_store
 import ./exam_workspace
 import ./rules/exam { Press }
 import ./rules/question { Question }
@@ -11,10 +12,10 @@ import ./rules/versions { Version, Versions }
 pub var found = List<Versions>()
 
 // The figures that are still to be searched.
-pub live waiting = if exam_workspace.current.version_count == 1 {
+pub live waiting = if exam_store.current.version_count == 1 {
   []
 } else {
-  exam_workspace.current.questions.filter(it => it.versions_in(@found) is none).map(it => it.sketch)
+  exam_store.current.questions.filter(it => it.versions_in(@found) is none).map(it => it.sketch)
 }
 
 live next = @waiting.first()
@@ -45,9 +46,9 @@ pub fn try_another(question: Question, version: Version) {
 pub fn stop_looking() { @presses.clear() }
 
 task drop_outdated_presses {
-  restart on exam_workspace.current
+  restart on exam_store.current
 
-  @presses.retain(press => exam_workspace.current.is_waiting_for(press, @found))
+  @presses.retain(press => exam_store.current.is_waiting_for(press, @found))
 }
 
 task answer_press {
@@ -59,7 +60,7 @@ task answer_press {
   @presses.retain(it => it != press)
   if other is some(sketch) {
     exam_workspace.swap(press, sketch, @found)
-  } else if exam_workspace.current.position_of(press.id) is some(at) {
+  } else if exam_store.current.position_of(press.id) is some(at) {
     toasts.show(
       "No other figure was found for version {press.version.letter} of question {at + 1}, "
         + "so this one stays.",

@@ -7,12 +7,17 @@ import ./rules/examples
 import ./rules/link
 import ./rules/sketch { Sketch, Wording }
 import ./screens
+import ./slots
+
+const earlier_key = "earlier"
 
 live saved = storage.slot("sketch", examples.coffee(), on.outside_change: forget_history())
 
 // The sketches that links and examples have replaced, newest first. Undo lasts only as long as its
 // tab, and so can't be counted on to bring one back.
-live saved_earlier = storage.slot("earlier", List<Sketch>(), on.outside_change: follow_forgetting())
+live saved_earlier =
+  storage.slot(earlier_key, List<Sketch>(), on.outside_change: follow_forgetting())
+
 pub live earlier = @saved_earlier.value
 
 const max_earlier = 20
@@ -62,9 +67,7 @@ pub fn open(next: Sketch) {
 // The history goes too, since Undo or Redo would bring those sketches back.
 pub fn forget_earlier() {
   @saved_earlier.set([])
-
-  // A slot sets aside any text that it couldn't read in full.
-  for key in ["earlier.unread", "earlier.replaced"] { _ = Storage.set(:local, key, none) }
+  slots.erase_hidden_copies(earlier_key)
   forget_history()
 }
 

@@ -4,8 +4,10 @@ import ./exam { Exam }
 
 const max_listed = 5
 
-// The exams that are ahead of one in the list. They mark its place, even once some have gone.
-pub type Newer = List<Exam> where it.size < max_listed
+// Where an exam is in the list, or is to go. The exams that it's behind mark its place, even once
+// some of them have gone.
+pub type Place = unlisted | first | behind(NewerExams)
+pub type NewerExams = List<Exam> where 0 < it.size < max_listed
 
 pub type EarlierExams { pub readonly exams: List<Exam> }
   claim @exams.size <= max_listed
@@ -19,22 +21,20 @@ pub EarlierExams is Json
 
 pub fn EarlierExams.new() -> EarlierExams { EarlierExams { exams: [] } }
 
-// Returns none if the exam isn't listed.
-pub fn EarlierExams.newer_than(self, exam: Exam) -> Newer? {
-  claim (result is not none) == @exams.has(exam)
+pub fn EarlierExams.place_of(self, exam: Exam) -> Place {
+  claim (result != :unlisted) == @exams.has(exam)
 
-  at = try @exams.find(exam)
-  @exams[..at]
+  at = @exams.find(exam) else return :unlisted
+  if at == 0 { :first } else { :behind(@exams[..at]) }
 }
 
-// The list once `opened` has taken over from `closed`. If `newer` is given, `closed` is listed
-// behind whichever of those are still there.
-pub fn EarlierExams.exchanged(self, opened: Exam, closed: Exam, newer: Newer?) -> EarlierExams {
-  spec is_added = newer is not none and closed != opened and closed.questions.size > 0
+// The list once `opened` has taken over from `closed`, which goes to `place`.
+pub fn EarlierExams.exchanged(self, opened: Exam, closed: Exam, place: Place) -> EarlierExams {
+  spec is_added = place != :unlisted and closed != opened and closed.questions.size > 0
   claim not result.exams.has(opened)
   claim every listed in result.exams { @exams.has(listed) or (is_added and listed == closed) }
   claim if is_added { result.exams.has(closed) }
-  claim if is_added and newer?.size == 0 { result.exams[0] == closed }
+  claim if is_added and place == :first { result.exams[0] == closed }
 
   // No other exam is lost, unless it's the last of five and a sixth is added.
   claim every at, listed in @exams {
@@ -45,8 +45,8 @@ pub fn EarlierExams.exchanged(self, opened: Exam, closed: Exam, newer: Newer?) -
   }
 
   others = @without(opened)
-  if newer is some(ahead) and closed != opened and not closed.questions.is_empty() {
-    others.without(closed).with_one_more(closed, ahead)
+  if place != :unlisted and closed != opened and not closed.questions.is_empty() {
+    others.without(closed).with_one_more(closed, place)
   } else {
     others
   }
@@ -60,7 +60,7 @@ fn EarlierExams.without(self, exam: Exam) -> EarlierExams {
   EarlierExams { exams }
 }
 
-fn EarlierExams.with_one_more(self, exam: Exam, newer: Newer) -> EarlierExams {
+fn EarlierExams.with_one_more(self, exam: Exam, place: Place) -> EarlierExams {
   proved require exam.questions.size > 0 and not @exams.has(exam)
 
   // Each of the others falls by one place at most, so it takes five more to push one out.
@@ -68,8 +68,9 @@ fn EarlierExams.with_one_more(self, exam: Exam, newer: Newer) -> EarlierExams {
     at == 4 or identical(result.exams[at], listed) or identical(result.exams[at + 1], listed)
   }
 
+  newer_count = if place is :behind(newer) { newer.count(it => @exams.has(it)) } else { 0 }
   var exams = copy @exams
-  exams.insert(min(newer.count(it => @exams.has(it)), exams.size), exam)
+  exams.insert(min(newer_count, exams.size), exam)
   exams.truncate(max_listed)
   EarlierExams { exams }
 }

@@ -1,23 +1,25 @@
 // The exams that were replaced, which she can open again.
 import icons { Icon }
-import ../exam_workspace
+import widgets/dialog
+import ../exam_opening
+import ../exam_store
 import ../report/exam_file
 import ../report/parts { in_marks }
 import ../report/story
 import ../rules/exam { Exam }
 
 pub view EarlierPanel() {
-  if not exam_workspace.earlier.is_empty() {
+  if not exam_store.earlier.is_empty() {
     <section class="panel earlier-exams">
       <h2>"Earlier exams"</h2>
       <small class="muted">"The last five that were replaced are kept, newest first."</small>
       <ul class="list">
-        for i, listed in exam_workspace.earlier key i {
+        for i, listed in exam_store.earlier key i {
           <ExamRow listed={listed} number={i + 1}/>
         }
       </ul>
       <div class="row">
-        <button class="ghost small" on.click={exam_workspace.ask_to_forget_earlier()}>
+        <button class="ghost small" on.click={ask_to_forget()}>
           <Icon name={icons.trash_2}/>"Forget these exams"
         </button>
       </div>
@@ -40,9 +42,24 @@ view ExamRow(listed: Exam, number: Int) {
     <button
       class="small"
       aria-label="Open earlier exam {number}"
-      on.click={exam_workspace.open_earlier(listed)}
+      on.click={exam_opening.open_earlier(listed)}
     >
       "Open"
     </button>
   </li>
+}
+
+action ask_to_forget() {
+  skip if running
+
+  is_sure = await dialog.confirm(
+    "Forget the earlier exams?",
+    detail: "They're removed for good, in every tab. The open exam stays, but its Undo and Redo "
+      + "are cleared.",
+    accept: "Forget them",
+    decline: "Keep them",
+    is_destructive: true,
+  )
+
+  if is_sure { exam_store.forget_earlier() }
 }

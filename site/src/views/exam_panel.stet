@@ -1,6 +1,7 @@
 // The exam as a whole: its title and its list of questions.
 import icons { Icon }
 import extra/sortable { Sortable }
+import ../exam_store
 import ../exam_workspace
 import ../report/parts { in_marks }
 import ../report/story
@@ -8,7 +9,7 @@ import ../rules/question { Question }
 import ../workspace
 
 pub view ExamPanel() {
-  exam = exam_workspace.current
+  exam = exam_store.current
 
   <section class="panel">
     <header>
@@ -49,8 +50,8 @@ pub view AddToExam() {
 }
 
 view QuestionRow(question: Question) {
-  at = exam_workspace.current.position_of(question.id) else return
-  (number, count) = (at + 1, exam_workspace.current.questions.size)
+  at = exam_store.current.position_of(question.id) else return
+  (number, count) = (at + 1, exam_store.current.questions.size)
 
   <div class="question">
     <button

@@ -1,4 +1,5 @@
 // The exam's tab.
+import ../exam_store
 import ../exam_workspace
 import ../figure/figure { Look }
 import ../rules/versions { Version }
@@ -18,7 +19,7 @@ pub view ExamScreen(edit look: Look) {
       <SavingPanel look={edit @look}/>
       <EarlierPanel/>
     </aside>
-    if exam_workspace.current.questions.get(exam_workspace.viewed) is some(question) {
+    if exam_store.current.questions.get(exam_workspace.viewed) is some(question) {
       <div class="viewed" key={question.id}>
         <QuestionPanels
           question={question}

@@ -2,6 +2,7 @@
 import icons { Icon }
 import extra/data_table
 import widgets/tabs
+import ../exam_store
 import ../exam_workspace
 import ../figure/figure { Look }
 import ../figure/frame
@@ -19,7 +20,7 @@ import ./picture { Picture }
 import ./unbroken { Unbroken }
 
 pub view QuestionPanels(question: Question, number: Int, edit version: Version, colors: Palette) {
-  live offered = exam_workspace.current.versions()
+  live offered = exam_store.current.versions()
   live chosen = if @offered.has(@version) { @version } else { Version.a }
   live shown = question.in_version(@chosen, version_finder.found)
 

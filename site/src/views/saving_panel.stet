@@ -1,7 +1,8 @@
 // The ways to take the exam away, and to forget it.
 import icons { Icon }
 import unicode
-import ../exam_workspace
+import widgets/dialog
+import ../exam_store
 import ../figure/figure { Look }
 import ../figure/palette { Palette }
 import ../report/exam_file { Contents }
@@ -14,7 +15,7 @@ import ./figure_bar { ColorSwitch }
 
 pub view SavingPanel(edit look: Look) {
   live papers = if version_finder.presses.is_empty() {
-    paper.papers(exam_workspace.current, version_finder.found)
+    paper.papers(exam_store.current, version_finder.found)
   } else {
     none
   }
@@ -33,16 +34,16 @@ pub view SavingPanel(edit look: Look) {
         </button>
       }
     </div>
-    if exam_workspace.current.version_count > 1 { <TitleWarnings/> }
+    if exam_store.current.version_count > 1 { <TitleWarnings/> }
     <div class="row">
       <button
         class="ghost small"
-        disabled={exam_workspace.current.questions.is_empty()}
-        on.click={export_menu.copy_text("link", address(exam_link.write(exam_workspace.current)))}
+        disabled={exam_store.current.questions.is_empty()}
+        on.click={export_menu.copy_text("link", address(exam_link.write(exam_store.current)))}
       >
         <Icon name={icons.link}/>"Copy a link to this exam"
       </button>
-      <button class="ghost small" on.click={exam_workspace.ask_to_forget()}>
+      <button class="ghost small" on.click={ask_to_forget()}>
         <Icon name={icons.trash_2}/>"Forget this exam"
       </button>
     </div>
@@ -51,7 +52,7 @@ pub view SavingPanel(edit look: Look) {
 
 // Each version has its own numbers, but keeps the original's wording.
 view TitleWarnings() {
-  for at, question in exam_workspace.current.questions key question.id {
+  for at, question in exam_store.current.questions key question.id {
     title = question.sketch.wording.title
     if title.char_list().any(unicode.is_digit) {
       <p class="alert warning same-title" role="status">
@@ -64,8 +65,23 @@ view TitleWarnings() {
 
 // A long title is cut short, or the browser would cut off the word that tells the keys apart.
 fn save(papers: [Paper], contents: Contents, colors: Palette) {
-  title = exam_file.heading(exam_workspace.current.title)
+  title = exam_file.heading(exam_store.current.title)
   name = file_name.write(title, " ({contents.name}).html", max_title_bytes: 150)
   html = exam_file.document(papers, contents, colors)
   Files.download(Files.from_bytes(name, "text/html", html.text()))
+}
+
+action ask_to_forget() {
+  skip if running
+
+  is_sure = await dialog.confirm(
+    "Forget this exam?",
+    detail: "It's removed for good, in every tab. Any earlier exams stay. The open sketch stays, "
+      + "and so do those listed under Examples, even if they were questions.",
+    accept: "Forget it",
+    decline: "Keep it",
+    is_destructive: true,
+  )
+
+  if is_sure { exam_store.forget_current() }
 }

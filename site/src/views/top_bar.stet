@@ -2,7 +2,7 @@
 import icons { Icon }
 import widgets/menus
 import widgets/tabs
-import ../exam_workspace
+import ../exam_store
 import ../figure/figure { Look }
 import ../report/story
 import ../rules/examples
@@ -49,7 +49,7 @@ pub view TopBar(look: Look) {
 }
 
 view ScreenTabs() {
-  count = exam_workspace.current.questions.size
+  count = exam_store.current.questions.size
 
   <tabs.Tabs
     id="screen"

@@ -1,4 +1,5 @@
 // How many versions the exam has, and whether they've all been found.
+import ../exam_store
 import ../exam_workspace
 import ../report/story
 import ../rules/versions { Version }
@@ -11,7 +12,7 @@ table count_name(last: Version) -> Str {
 }
 
 pub view VersionsPanel() {
-  exam = exam_workspace.current
+  exam = exam_store.current
 
   <section class="panel">
     <header>
