@@ -1,8 +1,8 @@
 // The parts of a figure that can be taken hold of, and what dragging each one does.
+import ../rules/amounts { at_each_step }
 import ../rules/curve { Curve, Side }
 import ../rules/sketch { Sketch }
 import ../rules/solution { Solution }
-import ../rules/tidy { at_each_step }
 import ./frame { corner_point, nearest_corner }
 import ./marks { Point }
 import ./policy_marks

@@ -1,12 +1,13 @@
 // Checks the letters, and the key's use of them, against the figure as it's drawn.
 import ../report/answers
+import ../rules/amounts
 import ../rules/curve { Curve, Side }
 import ../rules/grid { Axes, Corner, Gridline, squares }
 import ../rules/money { ticks_per_cent }
 import ../rules/policy { Kind }
+import ../rules/readiness
 import ../rules/samples { AnyCurve, AnySketch, demand, example, supply, textbook }
 import ../rules/sketch { Sketch }
-import ../rules/tidy
 import ../rules/version_search
 import ./figure { Look }
 import ./ruler { Space }
@@ -18,7 +19,7 @@ fn spaces_in(sketch: Sketch, is_question: Bool) -> List<Space> {
 
 // Each letter, with the dollars that its space measures.
 fn measured(sketch: Sketch) -> Text {
-  expect tidy.is_tidy(sketch.solve())
+  expect readiness.is_ready(sketch.solve())
   sheets = [true, false].map(is_question => {
     spaces_in(sketch, is_question)
       .map(it => "{it.letters.join("")}={(it.cents / 100.0).to_fixed(2)}")
@@ -106,7 +107,7 @@ test "on a ready figure, each shaded cell has one letter, and an answer's cells 
   }
 
   for kind in Kind.all {
-    ready = tidy.at_each_step(drawn, kind).filter(it => tidy.is_tidy(it))
+    ready = amounts.at_each_step(drawn, kind).filter(it => readiness.is_ready(it))
     if not ready.is_empty() {
       expect_letters_to_measure_up(ready[generated.reach % ready.size].sketch)
     }
@@ -122,7 +123,7 @@ test "each cell has one letter and measures up under every ready subsidy, whatev
     [(0, 10 - rise * quantity), (quantity + 2, 10 + 2 * rise), (squares, 10 + 2 * rise)],
   )
 
-  for solution in tidy.at_each_step(drawn, :subsidy).filter(it => tidy.is_tidy(it)) {
+  for solution in amounts.at_each_step(drawn, :subsidy).filter(it => readiness.is_ready(it)) {
     expect_letters_to_measure_up(solution.sketch)
   }
 }

@@ -1,7 +1,8 @@
+import ../rules/amounts
 import ../rules/policy { Kind }
+import ../rules/readiness
 import ../rules/samples { AnySketch, demand, supply, textbook }
 import ../rules/sketch { Sketch }
-import ../rules/tidy
 
 fn after(sketch: Sketch, label: Str) -> Answer? {
   rows(sketch.solve()).first_where(row => row.label == label)?.after
@@ -116,7 +117,7 @@ fn has_fractions(solution: Solution) -> Bool {
 }
 
 test "a figure that's ready for an exam has no part of a cent in its table" (generated: AnySketch) {
-  for sketch in tidy.suggested_amounts(generated.sketch()) {
+  for sketch in amounts.suggested_amounts(generated.sketch()) {
     expect not has_fractions(sketch.solve())
   }
 }
@@ -131,5 +132,5 @@ test "whole answers aren't ready for an exam if their working has thirds" {
   sketch = bent.with_policy(:quota, 30)
   lost = after(sketch, "Lost value") else panic("every table has that row")
   expect lost.value == "$295" and lost.working[0].ends_with("= $186.66²/₃")
-  expect not tidy.is_tidy(sketch.solve())
+  expect not readiness.is_ready(sketch.solve())
 }

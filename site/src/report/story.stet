@@ -1,8 +1,8 @@
 // What happened to the market, in words.
 import ../rules/money
+import ../rules/readiness
 import ../rules/sketch { Sketch }
 import ../rules/solution { Solution }
-import ../rules/tidy
 
 // The policy as it's named in a sentence, such as "tax of $6 a unit".
 pub fn policy_phrase(solution: Solution) -> Text {
@@ -98,7 +98,7 @@ pub fn notes(solution: Solution, is_question: Bool = false) -> List<Text> {
     found.push("Where the quota meets an upright piece of a curve, the price at the top is taken.")
   }
 
-  if not tidy.lands_on_whole_units(solution) {
+  if not readiness.lands_on_whole_units(solution) {
     found.push(
       "Only whole units trade, so where lines cross partway through one, the quantity is "
         + "the nearest whole number and a market price is the nearest cent that clears. "
@@ -106,7 +106,7 @@ pub fn notes(solution: Solution, is_question: Bool = false) -> List<Text> {
     )
   }
 
-  if not tidy.is_in_whole_cents(solution) {
+  if not readiness.is_in_whole_cents(solution) {
     third = solution.write(money.from_cents(100) / 3)
     found.push("A small fraction carries on from the last digit, so {third} is exactly a third.")
   }

@@ -1,3 +1,5 @@
+import ../rules/amounts
+import ../rules/blanks
 import ../rules/curve { Curve }
 import ../rules/grid { Axes, Gridline }
 import ../rules/policy { Kind }
@@ -6,7 +8,6 @@ import ../rules/sketch { Sketch }
 import ./answers
 import ./handout
 import ./html_reader { read_document }
-import ../rules/blanks
 
 fn told(sketch: Sketch) -> Text { tell(sketch.solve()) }
 
@@ -140,7 +141,7 @@ test "both sheets note a price that's the middle of an overlap, whether or not a
 
 test "a tax on curves that are upright together is ready, and notes only the free price" {
   sketch = upright_together(:tax, 400)
-  expect tidy.is_tidy(sketch.solve())
+  expect readiness.is_ready(sketch.solve())
   expect policy_column(sketch) == "50 $12 $8 $200 $200 $200 $0 $600"
   expect notes(sketch.solve()) == [
     "Where both curves are upright together, the free market's price is the middle of their overlap.",
@@ -173,7 +174,7 @@ test "a story gives the table's excess, or else says that there's none" (
   rows: [Gridline; 4],
 ) {
   for drawn in [generated.sketch(), with_upright(generated.sketch(), column, rows)] {
-    for solution in tidy.at_each_step(drawn, :ceiling) + tidy.at_each_step(drawn, :floor) {
+    for solution in amounts.at_each_step(drawn, :ceiling) + amounts.at_each_step(drawn, :floor) {
       (story, trade) = (tell(solution), solution.outcome.trade)
       expect not story.contains(" 0 units")
       if solution.is_slack() or trade.quantity == 0 { continue }

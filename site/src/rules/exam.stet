@@ -1,8 +1,8 @@
 // An exam, as the teacher has set it.
 import json { Json }
 import ./question { Question, Refusal }
+import ./readiness { is_ready }
 import ./sketch { Sketch }
-import ./tidy { is_tidy }
 import ./versions { Version, Versions }
 
 pub const max_questions = 10
@@ -37,7 +37,7 @@ pub fn Exam.set_version_count(edit self, count: VersionCount) { @version_count =
 // Copies a sketch as the next question.
 pub fn Exam.add(edit self, sketch: Sketch) {
   spec before = old @questions
-  claim succeeds == (before.size < 10 and is_tidy(sketch.solve()))
+  claim succeeds == (before.size < 10 and is_ready(sketch.solve()))
   claim if fails { identical(self, old self) }
   claim if succeeds {
     @questions.size == before.size + 1

@@ -1,9 +1,9 @@
 // One question of an exam: a figure, and the marks for each blank of its table that's asked.
 import json { Json }
 import ./blanks { Blank, Column, Measure }
+import ./readiness { Readiness, is_ready }
 import ./sketch { Sketch }
 import ./solution { Solution }
-import ./tidy { Readiness, is_tidy }
 import ./versions { Version, Versions }
 
 pub type Marks = Int where 1 <= it <= 9
@@ -20,7 +20,7 @@ pub type Question {
   pub readonly asked: Map<Blank, Marks>,
   pub readonly picked: Versions? = none,
 }
-  claim is_tidy(@sketch.solve())
+  claim is_ready(@sketch.solve())
   claim @asked.size >= 1 and all_have_answers(@asked, @sketch.solve())
   claim if @picked is some(kept) { kept.original() == @sketch }
 
@@ -36,13 +36,13 @@ pub fn starting_marks(blank: Blank) -> Marks {
 
 // It starts with the policy's column, or else the free market's, without Total.
 pub fn Question.new(id: Int, sketch: Sketch) -> Question {
-  claim succeeds == is_tidy(sketch.solve())
+  claim succeeds == is_ready(sketch.solve())
   claim if succeeds {
     result.id == id and result.sketch == sketch and result.picked is none
   }
 
   solution = sketch.solve()
-  if not is_tidy(solution) { fail Refusal.not_ready(tidy.readiness(solution)) }
+  if not is_ready(solution) { fail Refusal.not_ready(readiness.judge(solution)) }
   column: Column = if sketch.policy.kind == :free { :free } else { :policy }
   var asked = Map<Blank, Marks>()
   for measure in Measure.all {
@@ -57,7 +57,7 @@ pub fn Question.new(id: Int, sketch: Sketch) -> Question {
 pub fn Question.replaced(self, sketch: Sketch) -> Question {
   spec can_keep = sketch.policy.kind == @sketch.policy.kind
     and every blank, _ in @asked { blank.has_answer(sketch.solve()) }
-  claim succeeds == is_tidy(sketch.solve())
+  claim succeeds == is_ready(sketch.solve())
   claim if succeeds { result.id == @id and result.sketch == sketch }
   claim if succeeds and can_keep { identical(result.asked, @asked) }
   claim if succeeds {

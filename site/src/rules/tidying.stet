@@ -1,10 +1,11 @@
-// Looks for a tidy figure that's close to the one that was drawn.
+// "Tidy up", which looks for a ready figure that's close to the one that was drawn.
+import ./amounts
 import ./curve { Side }
 import ./policy { Amount }
+import ./readiness { is_ready }
 import ./readings
 import ./sketch { Sketch }
 import ./solution { Solution }
-import ./tidy { is_tidy }
 
 // The search stops after this many pairs of curves, so that the page never seems to hang.
 const max_tries = 2500
@@ -12,9 +13,9 @@ const max_tries = 2500
 const directions: List<(Int, Int)> = [(0, 1), (0, -1), (1, 0), (-1, 0)]
 
 // Tries the curves as they are, then with a corner moved by one square, then by two, and so on.
-pub fn nearest_tidy(sketch: Sketch) -> Sketch? {
+pub fn nearest_ready(sketch: Sketch) -> Sketch? {
   claim if result is some(found) {
-    is_tidy(found.solve())
+    is_ready(found.solve())
       and has_same_setting(found, sketch)
       and is_same_sort(found.solve(), sketch.solve())
   }
@@ -29,7 +30,7 @@ pub fn nearest_tidy(sketch: Sketch) -> Sketch? {
     invariant every waiting in queue { has_same_setting(waiting, sketch) }
 
     candidate = try queue.pop_front()
-    if with_tidy_amount(candidate, effect) is some(found) { return found }
+    if with_ready_amount(candidate, effect) is some(found) { return found }
     if seen.size >= max_tries { continue }
     for neighbor in neighbors(candidate) {
       if seen.add(neighbor) { queue.push_back(neighbor) }
@@ -68,7 +69,7 @@ pub fn effect_of(solution: Solution) -> Effect {
 // An amount can run off by far more than the few steps that the search tries. This is the nearest
 // one that doesn't, if there is one.
 fn amount_on_curves(sketch: Sketch, effect: Effect) -> Amount? {
-  ([sketch.solve()] + tidy.at_each_step(sketch, sketch.policy.kind))
+  ([sketch.solve()] + amounts.at_each_step(sketch, sketch.policy.kind))
     .filter(it => not readings.run_off(it) and effect_of(it) == effect)
     .map(it => it.sketch.policy.amount)
     .min_by(amount => (amount - sketch.policy.amount).abs())
@@ -90,22 +91,22 @@ fn neighbors(sketch: Sketch) -> List<Sketch> {
   found
 }
 
-// Keeps the policy's amount if that's tidy, and otherwise tries a few steps each way.
-fn with_tidy_amount(sketch: Sketch, effect: Effect) -> Sketch? {
+// Keeps the policy's amount if that makes the figure ready, or else tries a few steps each way.
+fn with_ready_amount(sketch: Sketch, effect: Effect) -> Sketch? {
   claim if result is some(found) {
-    is_tidy(found.solve())
+    is_ready(found.solve())
       and has_same_setting(found, sketch)
       and effect_of(found.solve()) == effect
   }
 
-  if not is_tidy(sketch.with_policy(:free, 0).solve()) { return none }
-  step = tidy.step(sketch.policy.kind, sketch.axes)
+  if not is_ready(sketch.with_policy(:free, 0).solve()) { return none }
+  step = amounts.step(sketch.policy.kind, sketch.axes)
   rounded = (sketch.policy.amount + step / 2).round_down(step)
   candidates =
     [sketch] + [0, 1, -1, 2, -2, 3, -3].map(steps => sketch.with_amount(rounded + steps * step))
   for candidate in candidates {
     solution = candidate.solve()
-    if is_tidy(solution) and effect_of(solution) == effect { return candidate }
+    if is_ready(solution) and effect_of(solution) == effect { return candidate }
   }
 
   none

@@ -5,16 +5,17 @@
 // seed. A change to what it finds would part the keys that teachers print from the papers that
 // they've already printed.
 import random { Rng }
+import ./amounts
 import ./curve { Curve }
 import ./grid { Axes, Units }
 import ./jitter { jittered }
 import ./market { Trade }
 import ./money { Price, is_whole_cents, ticks_per_cent }
 import ./policy { Policy }
+import ./readiness { is_ready }
 import ./schedule { Schedule }
 import ./sketch { Sketch }
 import ./solution { Solution }
-import ./tidy { is_tidy }
 import ./versions { Version, Versions, is_on_column, is_on_gridlines, is_on_row }
 
 // Each round draws some curves for each side, and pairs every demand with every supply.
@@ -29,7 +30,7 @@ const max_choices_of_b = 30
 
 // Returns as many versions as it can find, up to three.
 pub fn find(original: Sketch) -> Versions {
-  require is_tidy(original.solve())
+  require is_ready(original.solve())
   claim result.original() == original
 
   (solution, only_a) = (original.solve(), Versions(original))
@@ -102,7 +103,7 @@ fn variants(curve: Curve, axes: Axes, reach: Int, edit rng: Rng) -> List<Variant
   drawn.keys().map(it => Variant(it, axes))
 }
 
-// The original with other curves, which cross at another round point, after as many bends.
+// The original with other curves, which cross at another easy point, after as many bends.
 fn promising_curves(original: Solution, reach: Int, edit rng: Rng) -> List<Sketch> {
   (sketch, traded) = (original.sketch, original.free.trade.quantity)
   (axes, is_on_grid) = (sketch.axes, is_on_gridlines(original))
@@ -114,8 +115,8 @@ fn promising_curves(original: Solution, reach: Int, edit rng: Rng) -> List<Sketc
   for demand in demands {
     for supply in supplies {
       (quantity, price) = crossing(demand.schedule, supply.schedule) else continue
-      if are_apart(quantity, traded)
-          and is_round(quantity, price, axes, is_on_grid)
+      if differ_or_are_both_zero(quantity, traded)
+          and is_easy_to_read(quantity, price, axes, is_on_grid)
           and demand.bends_before(quantity) == demand_bends
           and supply.bends_before(quantity) == supply_bends {
         found.push(sketch.with_curve(demand.curve).with_curve(supply.curve))
@@ -139,11 +140,12 @@ fn crossing(demand: Schedule, supply: Schedule) -> (Units, Price)? {
   if do_meet { (quantity, price) } else { none }
 }
 
-fn are_apart(ours: Int, theirs: Int) -> Bool {
+// This is `versions.are_apart` for one number, to rule a figure out before it's solved.
+fn differ_or_are_both_zero(ours: Int, theirs: Int) -> Bool {
   if theirs == 0 { ours == 0 } else { ours != 0 and ours != theirs }
 }
 
-fn is_round(quantity: Units, price: Price, axes: Axes, is_on_grid: Bool) -> Bool {
+fn is_easy_to_read(quantity: Units, price: Price, axes: Axes, is_on_grid: Bool) -> Bool {
   if not is_on_grid { return is_whole_cents(price) }
   is_on_column(quantity, axes) and is_on_row(price, axes)
 }
@@ -162,18 +164,18 @@ fn with_promising_amounts(sketch: Sketch, original: Solution, reach: Int) -> Lis
     :free | :tax | :subsidy => 0
   }
 
-  step = tidy.step(policy.kind, sketch.axes)
-  amounts = List
+  step = amounts.step(policy.kind, sketch.axes)
+  nearby = List
     .filled_by(policy.kind.max_amount(sketch.axes) / step + 1, i => i * step)
     .filter(amount => (amount - aim).abs() <= 4 * reach * step)
     .sorted_by(amount => (amount - aim).abs())
   var found = List<Sketch>()
-  for amount in amounts {
+  for amount in nearby {
     trade = Policy { ..policy, amount }.trade_in(market)
     if (trade == free) != (original.outcome.trade == their_free) { continue }
     if not is_promising(trade, original.outcome.trade, original) { continue }
     solution = sketch.with_amount(amount).solve()
-    if tidy.lands_on_whole_units(solution) and versions.are_apart(solution, original) {
+    if readiness.lands_on_whole_units(solution) and versions.are_apart(solution, original) {
       found.push(solution.sketch)
     }
   }
@@ -182,11 +184,11 @@ fn with_promising_amounts(sketch: Sketch, original: Solution, reach: Int) -> Lis
 }
 
 fn is_promising(ours: Trade, theirs: Trade, original: Solution) -> Bool {
-  if not are_apart(ours.quantity, theirs.quantity) { return false }
+  if not differ_or_are_both_zero(ours.quantity, theirs.quantity) { return false }
   (axes, is_on_grid) = (original.sketch.axes, is_on_gridlines(original))
   ours.quantity == 0
-    or (are_apart(ours.buyers_pay, theirs.buyers_pay)
-      and are_apart(ours.sellers_get, theirs.sellers_get)
-      and is_round(ours.quantity, ours.buyers_pay, axes, is_on_grid)
-      and is_round(ours.quantity, ours.sellers_get, axes, is_on_grid))
+    or (differ_or_are_both_zero(ours.buyers_pay, theirs.buyers_pay)
+      and differ_or_are_both_zero(ours.sellers_get, theirs.sellers_get)
+      and is_easy_to_read(ours.quantity, ours.buyers_pay, axes, is_on_grid)
+      and is_easy_to_read(ours.quantity, ours.sellers_get, axes, is_on_grid))
 }

@@ -1,10 +1,11 @@
 import crc
 import json
 import ../report/answers
+import ./amounts
+import ./examples
 import ./policy { Kind }
 import ./samples { AnySketch, demand, example, level, supply, textbook }
 import ./sketch { Wording }
-import ./examples
 
 fn solved_versions(title: Str) -> List<Solution> {
   find(example(title)).sketches.map(sketch => sketch.solve())
@@ -100,7 +101,7 @@ test "the versions of any ready figure are fair, as their tables are printed" (
   generated: AnySketch,
 ) {
   set_time_limit(5m)
-  if tidy.suggested_amounts(generated.sketch()).first() is some(original) {
+  if amounts.suggested_amounts(generated.sketch()).first() is some(original) {
     expect_fair(find(original).sketches)
   }
 }
@@ -118,7 +119,7 @@ test "every example has three versions under every policy, and they're the ones 
   var checksum: u32 = 0
   for sketch in examples.all() {
     for kind in Kind.all {
-      found = find(tidy.introduce(sketch, kind)).sketches
+      found = find(amounts.introduce(sketch, kind)).sketches
       expect found.size == 3
       numbers = found.map(it => json.encode((it.demand, it.supply, it.policy.amount)))
       checksum = crc.crc32(checksum, numbers.join(""))
@@ -174,7 +175,7 @@ test "presses on every example give the figures that they always did, in the sam
 
 test "the other figures for any ready one are fair, and never come back" (generated: AnySketch) {
   set_time_limit(5m)
-  if tidy.suggested_amounts(generated.sketch()).first() is some(original) {
+  if amounts.suggested_amounts(generated.sketch()).first() is some(original) {
     _ = count_swaps(original, [:b, :c, :b])
   }
 }

@@ -4,9 +4,9 @@ import ./curve { Curve }
 import ./grid { Axes }
 import ./money { Price, from_cents, ticks_per_cent }
 import ./outcome { Share }
+import ./readiness { is_ready }
 import ./sketch { Sketch }
 import ./solution { Solution }
-import ./tidy { is_tidy }
 import ./tidying { effect_of, has_same_setting, is_same_sort }
 
 pub table Version | letter: Str {
@@ -48,7 +48,7 @@ pub Versions is StandIn {
 
 pub spec fn is_version_of(sketch: Sketch, original: Sketch) -> Bool {
   (ours, theirs) = (sketch.solve(), original.solve())
-  is_tidy(ours)
+  is_ready(ours)
     and has_same_setting(sketch, original)
     and is_same_sort(ours, theirs)
     and every share: Share {
@@ -82,7 +82,7 @@ spec fn is_nothing(value: Value) -> Bool {
 }
 
 pub fn Versions.new(original: Sketch) -> Versions {
-  require is_tidy(original.solve())
+  require is_ready(original.solve())
   claim result.sketches == [original]
 
   Versions { sketches: [original], passed_over: [] }
@@ -93,7 +93,7 @@ fn Versions.of(sketches: [Sketch], passed_over: [Areas]) -> Versions? {
   claim if result is some(all) { all.sketches == sketches and all.passed_over == passed_over }
 
   original = try sketches.first()
-  if not is_tidy(original.solve()) { return none }
+  if not is_ready(original.solve()) { return none }
   var all = Versions(original)
   for sketch in sketches[1..] { all = try all.followed_by(sketch) }
   Versions { ..all, passed_over }
@@ -162,7 +162,7 @@ fn is_fair(ours: Sketch, theirs: Sketch) -> Bool {
     and Share.all.all(
       share => lines_of_working(solution, share) == lines_of_working(original, share)
     )
-    and is_tidy(solution)
+    and is_ready(solution)
 }
 
 fn have_like_pieces(a: Curve, b: Curve) -> Bool {

@@ -52,7 +52,7 @@ test "a version keeps the kind of policy, its effect, the scales and the wording
     b.with_wording(Wording { title: "Tea" }),
   )
 
-  expect is_tidy(changed.solve()) and not can_follow(a, changed)
+  expect is_ready(changed.solve()) and not can_follow(a, changed)
 }
 
 test "a version is ready, and is on gridlines if the original is" {

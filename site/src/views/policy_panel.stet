@@ -1,7 +1,7 @@
 // The controls for choosing a policy and its amount.
 import widgets/tabs
+import ../rules/amounts
 import ../rules/policy { Kind }
-import ../rules/tidy
 import ../workspace
 
 type TypedPrice = Decimal(2)
@@ -16,7 +16,7 @@ pub view PolicyPanel() {
       aria-label="Policy"
       items={Kind.all}
       selected={@chosen.kind}
-      on.select={workspace.change(tidy.introduce(workspace.current, value))}
+      on.select={workspace.change(amounts.introduce(workspace.current, value))}
     >
       view label(kind) { {kind.label} }
     </tabs.Tabs>
@@ -80,7 +80,7 @@ view Amount() {
       aria-valuetext={sketch.amount_text()}
       min="0"
       max={kind.max_amount(sketch.axes)}
-      step={tidy.step(kind, sketch.axes)}
+      step={amounts.step(kind, sketch.axes)}
       value={amount}
       on.input={workspace.preview(workspace.current.with_amount(value))}
       on.change={workspace.keep_preview()}
@@ -92,7 +92,7 @@ view Amount() {
 view Suggestions() {
   // The amount is left out, so that sliding it doesn't start the search again.
   live unset = workspace.current.with_amount(0)
-  live found = tidy.suggested_amounts(@unset)
+  live found = amounts.suggested_amounts(@unset)
 
   <div class="suggestions">
     <small class="muted">

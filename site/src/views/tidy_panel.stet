@@ -1,18 +1,18 @@
 // Says whether the figure's answers would suit an exam, and offers to make them.
 import icons { Icon }
 import widgets/toasts
+import ../rules/readiness
 import ../rules/readings
 import ../rules/solution { Solution }
-import ../rules/tidy
 import ../rules/tidying
 import ../workspace
 
 pub view TidyPanel() {
   solution = workspace.solution
-  readiness = tidy.readiness(solution)
+  verdict = readiness.judge(solution)
 
-  <section class="panel readiness" class.ready={readiness == :ready}>
-    match readiness {
+  <section class="panel readiness" class.ready={verdict == :ready}>
+    match verdict {
       :ready => {
         <Icon name={icons.circle_check}/>
         <p><strong>"Ready for an exam"</strong>"Nothing needs rounding."</p>
@@ -29,7 +29,7 @@ pub view TidyPanel() {
         <Icon name={icons.calculator}/>
         <p>
           <strong>"Exact, but awkward"</strong>
-          if tidy.lands_on_whole_units(solution) {
+          if readiness.lands_on_whole_units(solution) {
             "Some answers have fractions."
           } else {
             "Lines cross between units."
@@ -37,7 +37,7 @@ pub view TidyPanel() {
         </p>
       }
     }
-    if readiness is :runs_off | :awkward {
+    if verdict is :runs_off | :awkward {
       <button on.click={tidy_up()}><Icon name={icons.wand_sparkles}/>"Tidy up"</button>
     }
   </section>
@@ -59,7 +59,7 @@ fn what_to_try(solution: Solution) -> Str {
 }
 
 fn tidy_up() {
-  if tidying.nearest_tidy(workspace.current) is some(found) {
+  if tidying.nearest_ready(workspace.current) is some(found) {
     workspace.change(found)
   } else {
     toasts.show("No tidy figure was found near this one. {what_to_try(workspace.solution)}")
