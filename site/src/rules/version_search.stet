@@ -1,9 +1,9 @@
 // Looks for a question's versions B and C. It only proposes figures, and Versions decides.
 //
-// Versions aren't saved until one is swapped, so `find` has to give the same ones every time, in
-// every browser. It counts its tries and not the time, and uses only whole numbers and a fixed
-// seed. A change to what it finds would part the keys that teachers print from the papers that
-// they've already printed.
+// Versions aren't saved until one is swapped, so the search has to find the same figures, in the
+// same order, every time and in every browser. It counts its tries and not the time, and uses only
+// whole numbers and fixed seeds. A change to any number here could part the keys that teachers
+// print from the papers that they've already printed.
 import random { Rng }
 import ./amounts
 import ./curve { Curve }
@@ -33,25 +33,21 @@ pub fn find(original: Sketch) -> Versions {
   require is_ready(original.solve())
   claim result.original() == original
 
-  (solution, only_a) = (original.solve(), Versions(original))
-  var rng = random.new(1), tried = Set<Sketch>(), with_b = List<Versions>()
-  for round in 0..rounds {
-    if tried.size >= max_tries { break }
-    reach = reach_in(round)
-    for curves in promising_curves(solution, reach, edit rng) {
-      if not tried.add(curves) { continue }
-      for sketch in with_promising_amounts(curves, solution, reach) {
-        two = only_a.followed_by(sketch) else continue
-        for earlier in with_b {
-          if earlier.followed_by(sketch) is some(three) { return three }
-        }
+  only_a = Versions(original)
+  var with_b = List<Versions>()
+  with_c = first_accepted(original, 1, sketch => {
+    invariant every earlier in with_b { earlier.original() == original }
 
-        if with_b.size < max_choices_of_b { with_b.push(two) }
-      }
+    two = try only_a.followed_by(sketch)
+    for earlier in with_b {
+      if earlier.followed_by(sketch) is some(three) { return three }
     }
-  }
 
-  with_b.first() else only_a
+    if with_b.size < max_choices_of_b { with_b.push(two) }
+    none
+  })
+
+  with_c else with_b.first() else only_a
 }
 
 // Looks for a figure that can be swapped for one of these versions.
@@ -59,15 +55,26 @@ pub fn find_another(current: Versions, version: Version) -> Sketch? {
   claim if result is some(sketch) { current.swapped(version, sketch) is not none }
 
   // Each press has its own seed, so that it needn't go past all that the earlier ones found.
-  var rng = random.new(2 + current.passed_over.size), tried = Set<Sketch>()
-  solution = current.original().solve()
+  seed = 2 + current.passed_over.size
+  first_accepted(
+    current.original(),
+    seed,
+    sketch => current.swapped(version, sketch).map(_ => sketch),
+  )
+}
+
+// Proposes figures like the original, in an order that the seed fixes, until `accept` makes
+// something of one. Returns none if the tries run out first.
+fn first_accepted<T: Owned>(original: Sketch, seed: Int, accept: fn(Sketch) -> T?) -> T? {
+  solution = original.solve()
+  var rng = random.new(seed), tried = Set<Sketch>()
   for round in 0..rounds {
     if tried.size >= max_tries { break }
     reach = reach_in(round)
     for curves in promising_curves(solution, reach, edit rng) {
       if not tried.add(curves) { continue }
       for sketch in with_promising_amounts(curves, solution, reach) {
-        if current.swapped(version, sketch) is not none { return sketch }
+        if accept(sketch) is some(accepted) { return accepted }
       }
     }
   }
@@ -75,7 +82,9 @@ pub fn find_another(current: Versions, version: Version) -> Sketch? {
   none
 }
 
-// The early rounds stay close to what she drew.
+// How many squares a corner may move, from 2 to 9. `round / 4` widens that slowly, so that the
+// early rounds stay close to what she drew. `round % 8` keeps coming back to 2, so that the later
+// ones don't try only figures that are far from it.
 fn reach_in(round: Int) -> Int { 2 + min(round / 4, round % 8) }
 
 // `bends` has the quantities at which an area's working would go on to another line.
@@ -165,9 +174,13 @@ fn with_promising_amounts(sketch: Sketch, original: Solution, reach: Int) -> Lis
   }
 
   step = amounts.step(policy.kind, sketch.axes)
+
+  // Each of two curves can move by `reach` squares, and a square's height is two steps, so this is
+  // how much the gap between them can change. A quota's steps are whole squares, so it gets more.
+  leeway = 4 * reach * step
   nearby = List
     .filled_by(policy.kind.max_amount(sketch.axes) / step + 1, i => i * step)
-    .filter(amount => (amount - aim).abs() <= 4 * reach * step)
+    .filter(amount => (amount - aim).abs() <= leeway)
     .sorted_by(amount => (amount - aim).abs())
   var found = List<Sketch>()
   for amount in nearby {
