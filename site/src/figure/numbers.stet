@@ -61,10 +61,8 @@ pub fn on_axes(solution: Solution) -> List<Mark> {
 }
 
 fn key_prices(solution: Solution) -> List<Price> {
-  policy = solution.sketch.policy
-  var prices = solution.marked_prices()
+  var prices = solution.price_lines()
   if solution.free.trade.quantity > 0 { prices.push(solution.free.trade.buyers_pay) }
-  if policy.kind is :ceiling | :floor { prices.push(policy.price()) }
   Set.of(prices).keys()
 }
 

@@ -54,12 +54,11 @@ fn tag_start(solution: Solution) -> Point {
 
 // The shortage under a ceiling, or what goes unsold under a floor.
 pub fn excess(solution: Solution, colors: Palette, taken: [Bounds]) -> List<Mark> {
-  wished = solution.wished_quantity() else return []
   corners = bracket(solution)
   [from, _, _, to] = corners else return []
   word = if solution.sketch.policy.kind == :ceiling { "Shortage" } else { "Unsold" }
   color = palette.policy_color(colors, false)
-  text = "{word} {wished - solution.outcome.trade.quantity}"
+  text = "{word} {solution.excess_units()}"
   start = from.halfway_to(to).plus(-tag_width(text) / 2.0, 3.3 * bracket_depth(solution))
   [Mark.outline(Outline { name: "excess", path: line(corners), stroke: color, width: 1.5 })]
     + tag("excess-name", text, tag_place(text, start, taken), color)
@@ -68,11 +67,11 @@ pub fn excess(solution: Solution, colors: Palette, taken: [Bounds]) -> List<Mark
 // The corners of the bracket that spans the excess, if there is any.
 fn bracket(solution: Solution) -> List<Point> {
   (market, trade) = (solution.market, solution.outcome.trade)
-  wished = solution.wished_quantity() else return []
-  if wished == trade.quantity { return [] }
+  units = solution.excess_units()
+  if units == 0 { return [] }
   depth = bracket_depth(solution)
   from = point_at(market, trade.quantity, trade.buyers_pay).plus(0.0, depth)
-  to = point_at(market, wished, trade.buyers_pay).plus(0.0, depth)
+  to = point_at(market, trade.quantity + units, trade.buyers_pay).plus(0.0, depth)
   [from, from.plus(0.0, depth), to.plus(0.0, depth), to]
 }
 

@@ -87,8 +87,8 @@ fn price_row(
 
 // A limit that doesn't bind has this row too, or its absence would give that answer away.
 fn excess_row(solution: Solution) -> Row {
-  traded = solution.outcome.trade.quantity
-  wished = solution.wished_quantity() else traded
+  (traded, excess) = (solution.outcome.trade.quantity, solution.excess_units())
+  wished = traded + excess
   is_ceiling = solution.sketch.policy.kind == :ceiling
   working = if solution.is_slack() {
     "The limit doesn't set the price"
@@ -102,8 +102,8 @@ fn excess_row(solution: Solution) -> Row {
     measure: :excess,
     label: if is_ceiling { "Shortage" } else { "Unsold units" },
     before: Answer { value: "0" },
-    after: Answer { value: "{wished - traded}", working: [working] },
-    change: signed(wished - traded),
+    after: Answer { value: "{excess}", working: [working] },
+    change: signed(excess),
   }
 }
 

@@ -56,7 +56,7 @@ fn effect_on_prices(solution: Solution) -> Text {
   (paid, kept) = (solution.write(trade.buyers_pay), solution.write(trade.sellers_get))
   for_buyers = solution.write((trade.buyers_pay - solution.free.trade.buyers_pay).abs())
   for_sellers = solution.write((trade.sellers_get - solution.free.trade.sellers_get).abs())
-  excess = (solution.wished_quantity() else trade.quantity) - trade.quantity
+  excess = solution.excess_units()
   license = solution.write(trade.buyers_pay - trade.sellers_get)
   match policy.kind {
     :free | :tax => "Buyers bear {for_buyers} of it, and sellers bear {for_sellers}."

@@ -44,7 +44,7 @@ pub fn Blank.has_answer(self, solution: Solution) -> Bool { @value(solution) != 
 pub fn Blank.value(self, solution: Solution) -> Value {
   kind = solution.sketch.policy.kind
   if not has_row(kind, @measure) or (kind == :free and @column != :free) { return :empty }
-  excess = if @measure == :excess { excess_units(solution) } else { 0 }
+  excess = if @measure == :excess { solution.excess_units() } else { 0 }
   (before, after) =
     (value_in(@measure, solution.free, 0), value_in(@measure, solution.outcome, excess))
   match (@column, before, after) {
@@ -53,10 +53,6 @@ pub fn Blank.value(self, solution: Solution) -> Value {
     (:change, :number(from), :number(to)) => :number(to - from)
     (:change, _, _) => :empty
   }
-}
-
-fn excess_units(solution: Solution) -> Int {
-  (solution.wished_quantity() else return 0) - solution.outcome.trade.quantity
 }
 
 fn value_in(measure: Measure, outcome: Outcome, excess: Int) -> Value {

@@ -4,7 +4,7 @@ import ./market { Market }
 import ./money { Money }
 import ./outcome { Share }
 import ./schedule { Strip }
-import ./shading { Region, region_of }
+import ./shading { Region, is_level_bar, region_of }
 import ./solution { Solution }
 
 // One unit, or the part of it between two shares of its width.
@@ -66,11 +66,8 @@ fn rank(first: Sliver) -> (Int, Money) {
   (first.slice.unit + if first.slice.from < 0.5 { 0 } else { 1 }, -first.high())
 }
 
-// A ceiling's or a floor's line is drawn right across, whether or not it binds.
 fn between_price_lines(solution: Solution) -> Region {
-  policy = solution.sketch.policy
-  var prices = solution.marked_prices()
-  if policy.kind is :ceiling | :floor { prices.push(policy.price()) }
+  prices = solution.price_lines()
   Region {
     top: :price(prices.max() else 0),
     bottom: :price(prices.min() else 0),
@@ -86,7 +83,7 @@ fn slivers_of(unit: Units, regions: [Region], market: Market) -> List<Sliver> {
   edges = Set.of(spans.flat_map(((top, bottom)) => [top, bottom])).keys()
 
   // A unit that's shaded as a level bar has no crossings to show.
-  is_level = spans.any(((top, bottom)) => top.start < bottom.start or top.end < bottom.end)
+  is_level = spans.any(((top, bottom)) => is_level_bar(top, bottom))
   cuts = [0.0] + (if is_level { [] } else { crossings(edges) }) + [1.0]
   var slivers = List<Sliver>()
   for cut in 1..cuts.size {

@@ -82,6 +82,7 @@ spec fn Shape.spans(self, upper: Bound, lower: Bound, market: Market) -> Bool {
   every unit in @from..@to { @fills(unit, upper.at(market, unit), lower.at(market, unit)) }
 }
 
+// This checks `is_level_bar`, and so mustn't call it.
 spec fn Shape.fills(self, unit: Int, upper: Strip, lower: Strip) -> Bool {
   (along, width) = (unit - @from, @to - @from)
   if upper.start < lower.start or upper.end < lower.end {
@@ -143,18 +144,18 @@ fn Region.shapes(self, market: Market) -> List<Shape> {
   shapes
 }
 
-// If the bounds cross partway through a unit, it's shaded as a level bar of the same area.
+// If its bounds cross partway through a unit, it's shaded and lettered as a level bar of the same
+// area.
+pub fn is_level_bar(top: Strip, bottom: Strip) -> Bool {
+  top.start < bottom.start or top.end < bottom.end
+}
+
 fn one_unit(unit: Units, top: Strip, bottom: Strip) -> Shape {
   claim result.width() == 1 and result.double_area() == 2 * (top.middle - bottom.middle)
   claim result.from == unit and result.fills(unit, top, bottom)
 
-  is_crossed = top.start < bottom.start or top.end < bottom.end
-  Shape {
-    from: unit,
-    to: unit + 1,
-    top: edge_of(top, is_crossed),
-    bottom: edge_of(bottom, is_crossed),
-  }
+  is_level = is_level_bar(top, bottom)
+  Shape { from: unit, to: unit + 1, top: edge_of(top, is_level), bottom: edge_of(bottom, is_level) }
 }
 
 fn edge_of(strip: Strip, is_level: Bool) -> Edge {

@@ -94,6 +94,12 @@ pub fn Solution.wished_quantity(self) -> Units? {
   }
 }
 
+// A ceiling's shortage, or a floor's unsold units. It's 0 unless such a limit binds, and can be 0
+// even then.
+pub fn Solution.excess_units(self) -> Int {
+  (@wished_quantity() else return 0) - @outcome.trade.quantity
+}
+
 // A limit puts the price on one curve. A student needs the other's height there too, to find the
 // areas. On an upright piece, it's the top that's marked.
 pub fn Solution.far_price(self) -> Price? {
@@ -127,4 +133,11 @@ pub fn Solution.marked_prices(self) -> List<Price> {
   var prices = Set.of([trade.buyers_pay, trade.sellers_get])
   if @far_price() is some(price) { _ = prices.add(price) }
   prices.keys().sorted()
+}
+
+// The marked prices, and a ceiling's or a floor's, whose line is drawn whether or not it binds.
+pub fn Solution.price_lines(self) -> List<Price> {
+  var prices = @marked_prices()
+  if @sketch.policy.kind is :ceiling | :floor { prices.push(@sketch.policy.price()) }
+  prices
 }
