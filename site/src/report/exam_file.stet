@@ -5,9 +5,8 @@ import ../figure/palette { Palette }
 import ../figure/svg
 import ../rules/paper { Paper }
 import ./answers { Answer }
-import ./handout { paragraph, small, unbroken }
 import ./parts { WrittenPart, in_marks }
-import ./story
+import ./printed
 
 const style: Html = embed "exam_style.html"
 
@@ -21,15 +20,8 @@ pub fn document(papers: [Paper], contents: Contents, colors: Palette) -> Html {
   look = Look { is_question: contents == :papers, has_instruction: false, colors }
   sections =
     papers.flat_map(paper => List.filled_by(paper.questions.size, at => section(paper, at, look)))
-  """
-    <!doctype html>
-    <html lang="en">
-    <meta charset="utf-8">
-    <title>{heading(papers.first()?.title else "")} ({contents.name})</title>
-    {style}
-    {sections}
-    </html>
-    """
+  title = "{heading(papers.first()?.title else "")} ({contents.name})"
+  printed.document(title, style, "{sections}")
 }
 
 // Each question starts a page, and a version's first has the version's heading above it.
@@ -37,15 +29,13 @@ fn section(paper: Paper, at: Size, look: Look) -> Html {
   question = paper.questions[at]
   solution = question.sketch.solve()
   top: Html = if at == 0 { front(paper, look) } else { "" }
-  var remarks = story.notes(solution, is_question: look.is_question)
-  if not look.is_question { remarks.insert(0, story.tell(solution)) }
   """
     <section>
     {top}
     <h2>Question {at + 1}
     <span>{version_name(paper, look)} · {in_marks(question.marks())}</span></h2>
     {svg.write(figure.draw(solution, look))}
-    {remarks.map(paragraph)}
+    {printed.summary_and_notes(solution, look.is_question)}
     {parts.written(question, at + 1).map(it => part(it, look))}
     </section>
     """
@@ -67,7 +57,7 @@ fn front(paper: Paper, look: Look) -> Html {
 }
 
 fn part(written: WrittenPart, look: Look) -> Html {
-  below = if look.is_question { room(written.is_area) } else { worked(written.answer) }
+  below = if look.is_question { room(written.is_area) } else { answer_box(written.answer) }
   """
     <div class="part">
     <b class="number">{written.number}</b><p>{written.sentence}</p>
@@ -81,9 +71,6 @@ fn room(is_area: Bool) -> Html {
   if is_area { "<div class=\"room tall\"></div>" } else { "<div class=\"room\"></div>" }
 }
 
-fn worked(answer: Answer) -> Html {
-  """
-    <div class="answer"><b>{unbroken(answer.value)}</b><i>{answer.letters}</i>
-    {answer.working.map(line => small(line))}</div>
-    """
+fn answer_box(answer: Answer) -> Html {
+  "<div class=\"answer\">{printed.worked(answer, before_working: "\n")}</div>"
 }

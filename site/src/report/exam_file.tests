@@ -5,6 +5,8 @@ import ../rules/examples
 import ../rules/samples { exam_of, three_questions }
 import ../rules/version_search
 import ./html_reader { all_between, read_document }
+import ./printed { paragraph }
+import ./story
 
 fn papers_of(exam: Exam) -> List<Paper> {
   found = exam.questions.map(question => version_search.find(question.sketch))

@@ -6,35 +6,25 @@ import ../figure/palette { Palette }
 import ../figure/svg
 import ../rules/solution { Solution }
 import ./answers { Answer, Row }
-import ./runs { Run }
-import ./story
+import ./printed
 
 const style: Html = embed "handout_style.html"
 
 // One document to print, with the question on one sheet and its answer key on the next.
 pub fn document(solution: Solution, colors: Palette) -> Html {
-  """
-    <!doctype html>
-    <html lang="en">
-    <meta charset="utf-8">
-    <title>{solution.sketch.wording.title}</title>
-    {style}
-    {sheet(solution, Look { is_question: true, colors })}
-    {sheet(solution, Look { is_question: false, colors })}
-    </html>
-    """
+  question = sheet(solution, Look { is_question: true, colors })
+  key = sheet(solution, Look { is_question: false, colors })
+  printed.document(solution.sketch.wording.title, style, "{question}\n{key}")
 }
 
 fn sheet(solution: Solution, look: Look) -> Html {
   headings = answers.headings(solution, is_question: look.is_question)
   rows = answers.rows(solution).map(row => table_row(row, headings.size, look.is_question))
-  var remarks = story.notes(solution, is_question: look.is_question)
-  if not look.is_question { remarks.insert(0, story.tell(solution)) }
   """
     <section>
     {svg.write(figure.draw(solution, look))}
     <table><thead><tr>{headings.map(heading)}</tr></thead><tbody>{rows}</tbody></table>
-    {remarks.map(paragraph)}
+    {printed.summary_and_notes(solution, look.is_question)}
     </section>
     """
 }
@@ -43,26 +33,14 @@ fn table_row(row: Row, column_count: Int, is_blank: Bool) -> Html {
   shown = [row.before, row.after, Answer { value: row.change }]
   cells =
     shown[..column_count - 1].map(answer => if is_blank { blank_cell() } else { cell(answer) })
-  "<tr><th>{row.label}{small(row.term)}</th>{cells}</tr>\n"
+  "<tr><th>{row.label}{printed.small(row.term)}</th>{cells}</tr>\n"
 }
 
-fn cell(answer: Answer) -> Html {
-  "<td><b>{unbroken(answer.value)}</b><i>{answer.letters}</i>{answer.working.map(line => small(line))}</td>"
-}
+fn cell(answer: Answer) -> Html { "<td>{printed.worked(answer)}</td>" }
 
 fn blank_cell() -> Html { "<td class='blank'></td>" }
 
 fn heading(text: Text) -> Html { "<th>{text}</th>" }
-
-pub fn paragraph(text: Text) -> Html { "<p>{unbroken(text)}</p>" }
-
-pub fn small(text: Str) -> Html { "<small>{unbroken(text)}</small>" }
-
-pub fn unbroken(text: Str) -> List<Html> { runs.split(text).map(marked_up) }
-
-fn marked_up(run: Run) -> Html {
-  if run.is_sum { "<span class=\"sum\">{run.text}</span>" } else { "{run.text}" }
-}
 
 // The answer table, to paste into a spreadsheet, which would take a leading + for a formula.
 pub fn table_text(solution: Solution) -> Text {

@@ -63,10 +63,13 @@ view TitleWarnings() {
   }
 }
 
-// A long title is cut short, or the browser would cut off the word that tells the keys apart.
+// This is short enough to leave room for either ending, so a long title is cut at the same letter
+// in both files' names.
+const max_title_bytes = 150
+
 fn save(papers: [Paper], contents: Contents, colors: Palette) {
   title = exam_file.heading(exam_store.current.title)
-  name = file_name.write(title, " ({contents.name}).html", max_title_bytes: 150)
+  name = file_name.write(title, " ({contents.name}).html", max_title_bytes: max_title_bytes)
   html = exam_file.document(papers, contents, colors)
   Files.download(Files.from_bytes(name, "text/html", html.text()))
 }
